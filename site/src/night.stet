@@ -1,0 +1,132 @@
+// The rules of a night. No home is picked in advance: the tale only ever commits to what it has
+// already said.
+import ./homes { Home, Reach, Sensation, Sense }
+
+pub data Step { reach: Reach, sensation: Sensation, erased: List<Home> }
+
+pub type Refusal = already_known | already_called
+
+pub type Night { pub readonly possible: List<Home>, pub readonly steps: List<Step> }
+  // At least one home always remains.
+  claim not @possible.is_empty()
+  // Every sensation agrees with all the homes still possible.
+  claim every home in @possible {
+    every step in @steps { home.answer(step.reach) == step.sensation }
+  }
+  // No home is listed twice, so the size of the list is the number of homes.
+  claim every later in 0..@possible.size {
+    every earlier in 0..later { @possible[earlier].age < @possible[later].age }
+  }
+  // A night is over within five reaches.
+  claim @steps.size + @possible.size <= 6
+
+pub fn Night.new() -> Night {
+  claim result.steps.is_empty() and every home: Home { result.possible.has(home) }
+
+  Night { possible: Home.all, steps: [] }
+}
+
+// The home where the light comes on, once it's the only one left.
+pub fn Night.settled(self) -> Home? {
+  claim (result is not none) == (@possible.size == 1)
+  claim if result is some(home) { @possible == [home] }
+
+  if @possible.size == 1 { @possible[0] } else { none }
+}
+
+pub fn Night.has_called(self) -> Bool { @steps.any(step => step.reach is :call(_)) }
+
+// Why this can't be tried now, or none if it can.
+pub fn Night.refusal(self, reach: Reach) -> Refusal? {
+  spec is_telling = any one in @possible {
+    any other in @possible { one.answer(reach) != other.answer(reach) }
+  }
+
+  spec is_second_call = reach is :call(_) and any step in @steps { step.reach is :call(_) }
+  claim (result is none) == (is_telling and not is_second_call)
+
+  if reach is :call(_) and @has_called() { return :already_called }
+  first = @possible[0].answer(reach)
+  if @possible.all(home => home.answer(reach) == first) { :already_known } else { none }
+}
+
+// Tries something in the dark. Returns false, and changes nothing, if it's refused.
+pub fn Night.dare(edit self, reach: Reach) -> Bool {
+  claim result == (old @refusal(reach) is none)
+  claim if not result { identical(self, old self) }
+
+  // An eliminated home never returns, and each sensation rules out at least one.
+  claim every home in @possible { (old @possible).has(home) }
+  claim if result { @possible.size < old @possible.size }
+
+  // The new step has the tale's answer, and erases just the homes that disagree with it.
+  spec answer = choose_answer(old @possible, reach)
+  spec lost = (old @possible).filter(home => home.answer(reach) != answer)
+  claim if result {
+    @possible == (old @possible).filter(home => home.answer(reach) == answer)
+  }
+
+  claim if result {
+    @steps.size == old @steps.size + 1 and @steps[..@steps.size - 1] == old @steps
+  }
+
+  claim if result and @steps.last() is some(step) {
+    step.reach == reach and step.sensation == answer and step.erased == lost
+  }
+
+  if @refusal(reach) is not none { return false }
+  sensation = choose_answer(@possible, reach)
+  erased = @possible.filter(home => home.answer(reach) != sensation)
+  @possible = @possible.filter(home => home.answer(reach) == sensation)
+  @steps.push(Step { reach, sensation, erased })
+  true
+}
+
+// The answer that preserves the most homes. In a tie a voice beats silence, and otherwise the
+// earliest home has its way.
+fn choose_answer(possible: [Home], reach: Reach) -> Sensation {
+  proved require not possible.is_empty()
+  spec most = preserved(possible, reach, result)
+  claim any home in possible { home.answer(reach) == result }
+  claim every other: Sensation { preserved(possible, reach, other) <= most }
+  claim every rival in possible {
+    if rival.answer(reach) != result and preserved(possible, reach, rival.answer(reach)) == most {
+      match reach {
+        :call(name) => result == :voice(name)
+        :sense(_) => any home in possible { home.answer(reach) == result and home.age < rival.age }
+      }
+    }
+  }
+
+  var best = possible[0]
+  for at, home in possible {
+    invariant possible.has(best)
+    invariant every seen in possible[..at] {
+      standing(possible, reach, seen) <= standing(possible, reach, best)
+    }
+
+    if standing(possible, reach, home) > standing(possible, reach, best) { best = home }
+  }
+
+  best.answer(reach)
+}
+
+fn standing(possible: [Home], reach: Reach, home: Home) -> (Int, Bool, Int) {
+  answer = home.answer(reach)
+  (possible.count(other => other.answer(reach) == answer), answer is :voice(_), -home.age)
+}
+
+spec fn preserved(possible: [Home], reach: Reach, sensation: Sensation) -> Int {
+  possible.count(home => home.answer(reach) == sensation)
+}
+
+// Nobody is left in the dark with nothing to try, and nothing can be tried once the light is on.
+pub proof fn is_never_stuck(night: Night) {
+  claim if night.settled() is none {
+    any sense: Sense { night.refusal(:sense(sense)) is none }
+  }
+
+  claim if night.settled() is not none {
+    every reach: Reach { night.refusal(reach) is not none }
+  }
+}

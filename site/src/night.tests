@@ -1,0 +1,62 @@
+import ./homes { all_reaches }
+
+pub fn night_after(reaches: [Reach]) -> Night {
+  var night = Night()
+  for reach in reaches { expect night.dare(reach) }
+
+  night
+}
+
+// Every night that can be played, at every stage from waking to the light.
+pub fn all_nights() -> List<Night> {
+  var nights: List<Night> = [Night()], next = 0
+  while next < nights.size {
+    for reach in all_reaches {
+      var night = nights[next]
+      if night.dare(reach) { nights.push(night) }
+    }
+
+    next += 1
+  }
+
+  nights
+}
+
+test "the tale gives the answer that four homes share, and not the one that two do" {
+  night = night_after([:sense(:listen)])
+  expect night.steps
+    == [Step { reach: :sense(:listen), sensation: :water, erased: [:terrace, :bakery] }]
+  expect night.possible == [:boat, :avenue, :cottage, :annex]
+  expect night.settled() is none
+}
+
+test "a name that's called too soon gets silence, and its homes are lost" {
+  night = night_after([:call(:anselm)])
+  expect night.steps[0].sensation == :silence(:anselm)
+  expect night.possible == [:terrace, :bakery, :cottage, :annex]
+}
+
+test "in a tie, the earliest home has its way" {
+  expect night_after([:sense(:listen), :sense(:stairs)]).possible == [:boat, :annex]
+}
+
+test "in a tie, a voice beats the silence of an earlier home" {
+  expect night_after([:sense(:listen), :sense(:stairs), :call(:kit)]).settled() == :annex
+}
+
+test "a second call is refused, and so is anything that's already known" {
+  night = night_after([:call(:mam), :sense(:stairs)])
+  expect night.refusal(:call(:bernie)) == :already_called
+  expect night.refusal(:sense(:stairs)) == :already_known
+  expect night.refusal(:sense(:floor)) == :already_known
+  expect night.refusal(:sense(:covers)) is none
+}
+
+test "every home has a morning that can be reached, and a night takes three to five reaches" {
+  ended = all_nights().filter(night => night.settled() is not none)
+
+  // These were counted by a separate program, from the same table of answers.
+  ways = Home.all.map(home => ended.count(night => night.settled() == home))
+  expect ways == [1403, 677, 1020, 831, 238, 138]
+  expect ended.all(night => 3 <= night.steps.size <= 5)
+}
