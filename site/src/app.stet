@@ -1,5 +1,6 @@
 import ./homes_view { Homes }
 import ./night_view { NightSoFar, Reaches }
+import ./picture_view { Picture }
 import ./tale
 import ./telling
 
@@ -10,6 +11,7 @@ view Page() {
         <h1>"Which House Is This"</h1>
         <p role="status">{telling.remaining(tale.tonight.possible.size)}</p>
       </header>
+      <Picture/>
       <Homes/>
     </section>
     <section class="tale" aria-label="The tale">

@@ -1,0 +1,87 @@
+// The picture's own sense of time. The tale changes at once, and the picture catches up with it, so
+// no animation can ever hold up the player or change an answer.
+import ../homes { Home }
+import ../night { Night }
+import ../plans/geometry { Area }
+import ../plans/survey { plan_of }
+import ./camera { Pose }
+import ./easing { mix, progress }
+
+// These are seconds after a reach.
+const erasing_starts = 1.2
+const erasing_ends = 3.8
+
+// Every animation is over in this many seconds.
+const long_enough = 60.0
+
+pub type Motion {
+  pub readonly seconds: F64 = 0.0,
+  // The part of the picture's plane that's in view.
+  pub readonly frame: Area = Area(-5, -5, 10, 10),
+  // When each of the night's steps was first seen.
+  step_times: List<F64> = [],
+  brightness: List<F64> = List.filled(Home.all.size, 0.0),
+}
+
+pub fn Motion.new() -> Motion { Motion {} }
+
+pub fn Motion.advance(edit self, night: Night, seconds: F64) {
+  while @step_times.size < night.steps.size { @step_times.push(@seconds) }
+  @seconds += seconds
+
+  for home in Home.all {
+    @brightness[Int(home)] = mix(@brightness_of(home), due_brightness(night), closing(seconds, 0.3))
+  }
+
+  in_view = Home.all.filter(home => @erased(night, home) < 0.8)
+  @frame = blend(
+    @frame,
+    Area.around(in_view.flat_map(home => @extent(home).corners())),
+    closing(seconds, 0.6),
+  )
+}
+
+// For those who ask for less motion, every change is over at once, and the clock stands still.
+pub fn Motion.skip_ahead(edit self, night: Night) {
+  @seconds = -long_enough
+  @step_times.clear()
+  @advance(night, long_enough)
+}
+
+pub fn Motion.brightness_of(self, home: Home) -> F64 { @brightness[Int(home)] }
+
+pub fn Motion.since_step(self, index: Int) -> F64 { @seconds - @step_times[index] }
+
+// How much of a home's plan has been rubbed out, from 0 to 1.
+pub fn Motion.erased(self, night: Night, home: Home) -> F64 {
+  index = night.steps.find_where(step => step.erased.has(home)) else return 0.0
+  progress(@since_step(index), erasing_starts, erasing_ends)
+}
+
+// Each plan sways a little round the sleeper, at a pace of its own.
+pub fn Motion.pose(self, home: Home) -> Pose {
+  plan = plan_of(home)
+  sway = 2.0 * (@seconds * (0.2 + 0.03 * F64(Int(home)))).sin_full_range()
+  Pose { pivot: plan.sleeper(), degrees: plan.bearing + sway }
+}
+
+fn Motion.extent(self, home: Home) -> Area {
+  (plan, pose) = (plan_of(home), @pose(home))
+  corners = plan.rooms.flat_map(room => room.area.corners()) + plan.stairs.corners()
+  Area.around(corners.map(corner => pose.flatten(corner))).grown(0.7)
+}
+
+// The fewer homes there are, the surer each one looks.
+fn due_brightness(night: Night) -> F64 { 1.1 - 0.11 * F64(night.possible.size) }
+
+// The part of a gap that closes in this time, for something that lags by `lag` seconds.
+fn closing(seconds: F64, lag: F64) -> F64 { 1.0 - (-seconds / lag).exp() }
+
+fn blend(from: Area, to: Area, part: F64) -> Area {
+  Area {
+    west: mix(from.west, to.west, part),
+    north: mix(from.north, to.north, part),
+    east: mix(from.east, to.east, part),
+    south: mix(from.south, to.south, part),
+  }
+}

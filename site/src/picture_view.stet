@@ -1,0 +1,47 @@
+// The canvas, and the loop that keeps it painted.
+import browser
+import ./picture/dark
+import ./picture/motion { Motion }
+import ./plans/geometry { Area }
+import ./tale
+
+// A hidden tab gets no frames, so a longer gap than this counts as a pause.
+const longest_frame_seconds = 0.5
+
+live description = "Floor plans, laid over one another in the dark: "
+  + tale.tonight.possible.map(home => home.title).join(", ")
+
+pub view Picture() {
+  <div class="picture">
+    <canvas role="img" aria-label={@description} on.mount={await animate(element)}></canvas>
+  </div>
+}
+
+fn animate(canvas: HTMLCanvasElement) {
+  pen = canvas.get_context("2d") else return
+  var moving = Motion(), last_frame = await Window.next_frame()
+  loop {
+    now = await Window.next_frame()
+    if Window.matches_media("(prefers-reduced-motion: reduce)") {
+      moving.skip_ahead(tale.tonight)
+    } else {
+      moving.advance(tale.tonight, min((now - last_frame) / 1000.0, longest_frame_seconds))
+    }
+
+    last_frame = now
+    dark.paint(pen, wipe(canvas, pen), tale.tonight, moving)
+  }
+}
+
+// Clears the canvas and matches it to the screen's pixels. Returns its area in CSS pixels.
+fn wipe(canvas: HTMLCanvasElement, pen: CanvasRenderingContext2D) -> Area {
+  area = Area(0, 0, F64(canvas.client_width), F64(canvas.client_height))
+  ratio = min(window.device_pixel_ratio, 2.0)
+  (width, height) =
+    ((area.width() * ratio).to_int_clamped(), (area.depth() * ratio).to_int_clamped())
+  if canvas.width != width { canvas.width = width }
+  if canvas.height != height { canvas.height = height }
+  pen.set_transform(ratio, 0, 0, ratio, 0, 0)
+  pen.clear_rect(0, 0, area.width(), area.depth())
+  area
+}

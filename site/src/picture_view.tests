@@ -1,0 +1,50 @@
+import test_tabs { BrowserTab, TestColor, css, open_blank_tab, wait }
+import ./homes { Home, Reach }
+import ./night { night_after }
+import ./picture/camera { Camera }
+import ./plans/geometry { Point }
+
+with test_tabs
+
+fn open_still_tab() -> BrowserTab {
+  tab = open_blank_tab()
+  tab.set_reduced_motion(true)
+  tab.visit("/")
+  tab.set_frame_rate(4)
+  wait(1s)
+  tab
+}
+
+// The color that's painted at a point of a home's plan, once these reaches have played out.
+fn color_on(tab: BrowserTab, reaches: [Reach], home: Home, point: Point) -> TestColor {
+  var still = Motion()
+  still.skip_ahead(night_after(reaches))
+  box = tab.bounding_box(css("canvas"))
+  at = Camera(still.pose(home), still.frame, Area(0, 0, box.width, box.height)).pixel(point)
+  tab.color_at(css("canvas"), at.x, at.y)
+}
+
+fn is_close(color: TestColor, red: Int, green: Int, blue: Int) -> Bool {
+  color.a > 60 and (color.r - red).abs() + (color.g - green).abs() + (color.b - blue).abs() < 20
+}
+
+test "all six plans are drawn, each in its own ink" {
+  tab = open_still_tab()
+  expect is_close(color_on(tab, [], :terrace, Point(8, 2)), 242, 145, 126)
+  expect is_close(color_on(tab, [], :bakery, Point(3, 7.7)), 240, 198, 116)
+  expect is_close(color_on(tab, [], :boat, Point(1.6, 0.6)), 111, 214, 184)
+  expect is_close(color_on(tab, [], :avenue, Point(8.3, 2)), 185, 217, 119)
+  expect is_close(color_on(tab, [], :cottage, Point(3.8, 6)), 127, 184, 245)
+  expect is_close(color_on(tab, [], :annex, Point(0, 0.6)), 211, 162, 240)
+}
+
+test "a plan that's ruled out is erased, and the others stay" {
+  tab = open_still_tab()
+  tab.click("Count the stairs")
+  wait(1s)
+  expect color_on(tab, [:sense(:stairs)], :boat, Point(1.6, 0.6)).a == 0
+  expect color_on(tab, [:sense(:stairs)], :annex, Point(0, 0.6)).a == 0
+  expect is_close(color_on(tab, [:sense(:stairs)], :terrace, Point(8, 2)), 242, 145, 126)
+  expect tab.name_of(css("canvas"))
+    .ends_with(": Gasworks Terrace, Over the bakery, Larch Avenue, Shingle End")
+}
