@@ -8,10 +8,12 @@ import ../plans/geometry { Area, Point }
 import ../plans/survey { plan_of }
 import ./camera { Camera, Pose }
 import ./easing { progress, scatter }
+import ./marks { mark }
 import ./motion { Motion }
 import ./sketch { Line, Weight }
 
 const grains_per_meter = 9.0
+const seconds_to_mark = 1.3
 
 pub fn paint(pen: CanvasRenderingContext2D, canvas: Area, night: Night, motion: Motion) {
   pen.save()
@@ -21,7 +23,10 @@ pub fn paint(pen: CanvasRenderingContext2D, canvas: Area, night: Night, motion: 
     erased = motion.erased(night, home)
     if erased == 1.0 { continue }
     camera = Camera(motion.pose(home), motion.frame, canvas)
-    Chalk { pen, camera, brightness: motion.brightness_of(home), erased }.draw(home)
+    Chalk { pen, camera, brightness: motion.brightness_of(home), erased }.draw(
+      home,
+      marks_so_far(home, night, motion),
+    )
   }
 
   paint_sleeper(
@@ -30,6 +35,18 @@ pub fn paint(pen: CanvasRenderingContext2D, canvas: Area, night: Night, motion: 
     motion.seconds,
   )
   pen.restore()
+}
+
+fn marks_so_far(home: Home, night: Night, motion: Motion) -> List<Line> {
+  var lines = List<Line>()
+  for index, step in night.steps {
+    whole = mark(home, step.reach)
+    drawn = F64(whole.size) * progress(motion.since_step(index), 0.0, seconds_to_mark)
+    lines.extend(whole[..drawn.to_int_clamped(0, whole.size)])
+    if step.erased.has(home) { break }
+  }
+
+  lines
 }
 
 // The player is a small light that breathes.
@@ -51,10 +68,10 @@ fn paint_sleeper(pen: CanvasRenderingContext2D, camera: Camera, seconds: F64) {
 // Draws one plan.
 type Chalk { pen: CanvasRenderingContext2D, camera: Camera, brightness: F64, erased: F64 }
 
-fn Chalk.draw(self, home: Home) {
+fn Chalk.draw(self, home: Home, marked: [Line]) {
   @pen.stroke_style = ink(home)
   @pen.fill_style = ink(home)
-  lines = sketch.sketch(plan_of(home))
+  lines = sketch.sketch(plan_of(home)) + marked
   if @erased == 0.0 {
     @stroke(lines)
   } else {

@@ -7,6 +7,8 @@ pub table Weight | pixels: F64 | opacity: F64 {
   wall           | 2.2         | 1.0
   fitting        | 1.1         | 0.7
   furnishing     | 1.0         | 0.45
+  touch          | 2.6         | 1.0
+  trace          | 1.0         | 0.4
 }
 
 pub data Line { from: Point, to: Point, weight: Weight }
