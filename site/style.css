@@ -52,6 +52,7 @@ h1 { margin: 0; font-size: 1.7rem; font-weight: 400; letter-spacing: 0.01em }
   padding: 2rem 0.5rem 1.5rem 0;
   font-size: 1.1rem;
   line-height: 1.5;
+  scroll-behavior: smooth;
   scrollbar-width: thin;
   scrollbar-color: var(--rule) transparent;
   mask-image: linear-gradient(transparent, #000 1.5rem, #000 calc(100% - 1.25rem), transparent);
@@ -75,9 +76,9 @@ h1 { margin: 0; font-size: 1.7rem; font-weight: 400; letter-spacing: 0.01em }
   background: color-mix(in srgb, var(--ink) 7%, transparent);
 }
 
-#choices button:disabled { border-color: transparent; opacity: 0.4 }
+#choices button:disabled { border-color: transparent; opacity: 0.5 }
 
-.passage { margin: 0; animation: appear 1s both }
+.passage { margin: 0; scroll-margin: 1.5rem; animation: appear 1s both }
 .passage + .passage { margin-top: 1.6rem }
 .passage p { margin: 0.4rem 0 0 }
 
@@ -93,3 +94,7 @@ h1 { margin: 0; font-size: 1.7rem; font-weight: 400; letter-spacing: 0.01em }
 .aside { margin: 0.7rem 0 0.4rem; color: var(--faint); font-size: 0.95rem; font-style: italic }
 
 @keyframes appear { from { opacity: 0 } }
+
+@media (prefers-reduced-motion: reduce) {
+  main, main * { animation: none !important; transition: none !important; scroll-behavior: auto !important }
+}

@@ -36,3 +36,41 @@ test "only one name can be called in a night" {
   expect standing(tab) == ["20", "29", "43", "66", "84"]
   expect tab.is_disabled("Call Kit") and tab.is_visible("You do not dare call out again.")
 }
+
+test "a home that's held in mind is recalled, and says what each reach would find there" {
+  tab = open_tab("/")
+  tab.click("Put a foot down")
+  tab.click("Remember The narrowboat")
+  expect tab.has_text(css("#recollection"), "The water was an inch from your ear.")
+  expect tab.texts(css(".senses small")) == [
+    "four, in 2 of 5",
+    "three, in 3 of 5",
+    "matches, in 1 of 5",
+    "the quilt, in 4 of 5",
+    "warmth, in 3 of 5",
+    "You know: boards",
+    "water, in 4 of 5",
+    "tar, in 2 of 5",
+  ]
+  expect tab.texts(css(".names small")) == ["2 of 5"]
+  expect tab.has_text("Call Anselm", "2 of 5")
+
+  tab.click("Remember The narrowboat")
+  expect tab.count(css("#recollection")) == 0
+  expect tab.texts(css("#choices small")) == ["You know: boards"]
+}
+
+test "holding a home in mind doesn't save it, and once it's lost it can't be held" {
+  tab = open_tab("/")
+  tab.click("Remember The narrowboat")
+  tab.click("Breathe in")
+  expect standing(tab) == ["7", "20", "43", "84"]
+  expect tab.count(css("#recollection")) == 0 and tab.is_disabled("The narrowboat, ruled out")
+}
+
+test "the keyboard keeps its place among the choices" {
+  tab = open_tab("/")
+  tab.press_in("Count the stairs", "enter")
+  tab.press("tab")
+  expect tab.is_focused("Pace to the door")
+}

@@ -8,9 +8,17 @@ pub view Homes() {
     for home in Home.all {
       is_erased = not tale.tonight.possible.has(home)
       <li style.color={ink(home)} class.erased={is_erased}>
-        <span class="age">"{home.age}"</span>
-        <span class="title">{home.title}</span>
-        if is_erased { <span class="sr-only">"Ruled out"</span> }
+        <button
+          class="plain"
+          aria-label={if is_erased { "{home.title}, ruled out" } else { "Remember {home.title}" }}
+          aria-pressed={tale.held == home}
+          disabled={is_erased}
+          on.click={tale.hold(home)}
+        >
+          <span><small>"age "</small><span class="age">"{home.age}"</span></span>
+          <span class="title">{home.title}</span>
+          <span class="company">{home.company}</span>
+        </button>
       </li>
     }
   </ul>

@@ -36,6 +36,11 @@ pub fn Night.settled(self) -> Home? {
 
 pub fn Night.has_called(self) -> Bool { @steps.any(step => step.reach is :call(_)) }
 
+// How many of the homes still possible would answer this reach as that home does.
+pub fn Night.agreeing_with(self, home: Home, reach: Reach) -> Int {
+  @possible.count(other => other.answer(reach) == home.answer(reach))
+}
+
 // Why this can't be tried now, or none if it can.
 pub fn Night.refusal(self, reach: Reach) -> Refusal? {
   spec is_telling = any one in @possible {

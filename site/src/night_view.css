@@ -5,4 +5,9 @@
 .senses { grid-template-columns: 1fr 1fr }
 .names { grid-template-columns: repeat(6, 1fr) }
 
-button { min-height: 2.9rem; padding: 0.15rem 0.25rem }
+#recollection { padding-left: 0.9rem; border-left: 1px solid; font-size: 0.97rem; animation-duration: 0.4s }
+#recollection h2 { color: inherit }
+
+button { flex-direction: column; gap: 0; min-height: 2.9rem; padding: 0.15rem 0.1rem }
+button span, button small { line-height: 1.1 }
+button small { color: inherit; font-size: 0.82rem; font-style: italic }

@@ -1,6 +1,7 @@
 // The night in words: what has happened so far, and what can be tried next.
-import ./homes { Name, Reach, Sense }
+import ./homes { Home, Name, Reach, Sense }
 import ./inks { ink }
+import ./memories { recollection }
 import ./night { Step }
 import ./tale
 import ./telling
@@ -8,12 +9,24 @@ import ./telling
 pub view NightSoFar() {
   <p class="passage">{telling.waking}</p>
   for index, step in tale.tonight.steps key index {
-    <Answer step={step}/>
+    <Answer step={step} id="step-{index}"/>
+  }
+  if tale.held is some(home) {
+    <Recollection home={home} key={home}/>
+  } else if tale.tonight.steps.is_empty() {
+    <p class="passage aside">{telling.advice}</p>
   }
 }
 
-view Answer(step: Step) {
-  <section class="passage">
+view Recollection(home: Home) {
+  <section class="passage" id="recollection" style.color={ink(home)}>
+    <h2>"{home.title}, at {home.age}, with {home.company}"</h2>
+    <p>{recollection(home)}</p>
+  </section>
+}
+
+view Answer(step: Step, ...section) {
+  <section class="passage" ...>
     <h2>{telling.label(step.reach)}</h2>
     <p class="sensation">{telling.prose(step.sensation)}</p>
     for home in step.erased {
@@ -48,9 +61,29 @@ pub view Reaches() {
 view ReachButton(reach: Reach, words: Str) {
   <button
     aria-label={telling.label(reach)}
+    aria-description={hint(reach)}
     disabled={tale.tonight.refusal(reach) is not none}
     on.click={tale.dare(reach)}
   >
-    {words}
+    <span>{words}</span>
+    if hint(reach) is some(text) { <small style.color={tale.held.map(ink)}>{text}</small> }
   </button>
+}
+
+// What a reach is already known to find, or else what it would find in the home that's held in
+// mind.
+fn hint(reach: Reach) -> Text? {
+  tonight = tale.tonight
+  if tonight.refusal(reach) is not none {
+    if reach is :call(_) { return none }
+    return "You know: {telling.gist(tonight.possible[0].answer(reach))}"
+  }
+
+  home = try tale.held
+  share = "{tonight.agreeing_with(home, reach)} of {tonight.possible.size}"
+  match home.answer(reach) {
+    :silence(_) => none
+    :voice(_) => share
+    else => "{telling.gist(home.answer(reach))}, in {share}"
+  }
 }

@@ -1,12 +1,14 @@
 // The canvas, and the loop that keeps it painted.
 import browser
 import ./picture/dark
-import ./picture/motion { Motion }
+import ./picture/motion { Cue, Motion }
 import ./plans/geometry { Area }
 import ./tale
 
 // A hidden tab gets no frames, so a longer gap than this counts as a pause.
 const longest_frame_seconds = 0.5
+
+live cue = Cue { night: tale.tonight, held: tale.held }
 
 live description = "Floor plans, laid over one another in the dark: "
   + tale.tonight.possible.map(home => home.title).join(", ")
@@ -23,9 +25,9 @@ fn animate(canvas: HTMLCanvasElement) {
   loop {
     now = await Window.next_frame()
     if Window.matches_media("(prefers-reduced-motion: reduce)") {
-      moving.skip_ahead(tale.tonight)
+      moving.skip_ahead(@cue)
     } else {
-      moving.advance(tale.tonight, min((now - last_frame) / 1000.0, longest_frame_seconds))
+      moving.advance(@cue, min((now - last_frame) / 1000.0, longest_frame_seconds))
     }
 
     last_frame = now

@@ -18,7 +18,7 @@ fn open_still_tab() -> BrowserTab {
 // The color that's painted at a point of a home's plan, once these reaches have played out.
 fn color_on(tab: BrowserTab, reaches: [Reach], home: Home, point: Point) -> TestColor {
   var still = Motion()
-  still.skip_ahead(night_after(reaches))
+  still.skip_ahead(Cue { night: night_after(reaches) })
   box = tab.bounding_box(css("canvas"))
   at = Camera(still.pose(home), still.frame, Area(0, 0, box.width, box.height)).pixel(point)
   tab.color_at(css("canvas"), at.x, at.y)
@@ -47,4 +47,14 @@ test "a plan that's ruled out is erased, and the others stay" {
   expect is_close(color_on(tab, [:sense(:stairs)], :terrace, Point(8, 2)), 242, 145, 126)
   expect tab.name_of(css("canvas"))
     .ends_with(": Gasworks Terrace, Over the bakery, Larch Avenue, Shingle End")
+}
+
+test "the plan that's held in mind brightens, and the others dim" {
+  tab = open_still_tab()
+  terrace = color_on(tab, [], :terrace, Point(8, 2)).a
+  bakery = color_on(tab, [], :bakery, Point(3, 7.7)).a
+  tab.click("Remember Gasworks Terrace")
+  wait(1s)
+  expect color_on(tab, [], :terrace, Point(8, 2)).a > terrace
+  expect 0 < color_on(tab, [], :bakery, Point(3, 7.7)).a < bakery
 }

@@ -5,6 +5,8 @@ import ./memories { memory }
 
 pub const waking = "You wake, and it is perfectly dark. You have not yet remembered how old you are. There have been six homes, and for the moment the walls of all six are standing round the bed, waiting to see what you will reach for."
 
+pub const advice = "The dark gives whichever answer fits the most homes, and the rest are gone for the night. To remember a home before you risk it, choose it under the plans."
+
 pub fn label(reach: Reach) -> Text {
   match reach {
     :sense(:stairs) => "Count the stairs"
@@ -17,6 +19,29 @@ pub fn label(reach: Reach) -> Text {
     :sense(:breathe) => "Breathe in"
     :call(name) => "Call {name.spoken}"
   }
+}
+
+// A sensation in a word or two, to go on its button.
+pub table gist(sensation: Sensation) -> Str {
+  :thirteen_stairs => "thirteen"
+  :four_stairs     => "four"
+  :three_paces     => "three"
+  :five_paces      => "five"
+  :pull_cord       => "a cord"
+  :matchbox        => "matches"
+  :wall_switch     => "a switch"
+  :quilt           => "the quilt"
+  :overcoat        => "an overcoat"
+  :someone_warm    => "warmth"
+  :edge_of_bed     => "the edge"
+  :lino            => "lino"
+  :boards          => "boards"
+  :trains          => "trains"
+  :water           => "water"
+  :bread           => "bread"
+  :tar             => "tar"
+  :voice(_)        => "a voice"
+  :silence(_)      => "silence"
 }
 
 pub table prose(sensation: Sensation) -> Str {

@@ -27,7 +27,10 @@ test "a home's memories, and the prose for its answers, tell of the same things"
   for reach in all_reaches {
     word = telltale(home.answer(reach))
     expect prose(home.answer(reach)).lower_ascii().contains(word)
-    if reach is :sense(_) { expect farewell(home, reach).lower_ascii().contains(word) }
+    if reach is :sense(_) {
+      expect farewell(home, reach).lower_ascii().contains(word)
+      expect gist(home.answer(reach)).contains(word)
+    }
   }
 }
 

@@ -14,6 +14,9 @@ const erasing_ends = 3.8
 // Every animation is over in this many seconds.
 const long_enough = 60.0
 
+// All that the picture knows of the tale.
+pub data Cue { night: Night, held: Home? = none }
+
 pub type Motion {
   pub readonly seconds: F64 = 0.0,
   // The part of the picture's plane that's in view.
@@ -25,12 +28,14 @@ pub type Motion {
 
 pub fn Motion.new() -> Motion { Motion {} }
 
-pub fn Motion.advance(edit self, night: Night, seconds: F64) {
+pub fn Motion.advance(edit self, cue: Cue, seconds: F64) {
+  night = cue.night
   while @step_times.size < night.steps.size { @step_times.push(@seconds) }
   @seconds += seconds
 
   for home in Home.all {
-    @brightness[Int(home)] = mix(@brightness_of(home), due_brightness(night), closing(seconds, 0.3))
+    @brightness[Int(home)] =
+      mix(@brightness_of(home), due_brightness(cue, home), closing(seconds, 0.3))
   }
 
   in_view = Home.all.filter(home => @erased(night, home) < 0.8)
@@ -42,10 +47,10 @@ pub fn Motion.advance(edit self, night: Night, seconds: F64) {
 }
 
 // For those who ask for less motion, every change is over at once, and the clock stands still.
-pub fn Motion.skip_ahead(edit self, night: Night) {
+pub fn Motion.skip_ahead(edit self, cue: Cue) {
   @seconds = -long_enough
   @step_times.clear()
-  @advance(night, long_enough)
+  @advance(cue, long_enough)
 }
 
 pub fn Motion.brightness_of(self, home: Home) -> F64 { @brightness[Int(home)] }
@@ -72,7 +77,13 @@ fn Motion.extent(self, home: Home) -> Area {
 }
 
 // The fewer homes there are, the surer each one looks.
-fn due_brightness(night: Night) -> F64 { 1.1 - 0.11 * F64(night.possible.size) }
+fn due_brightness(cue: Cue, home: Home) -> F64 {
+  if cue.held is some(held) {
+    return if held == home { 1.0 } else { 0.18 }
+  }
+
+  1.1 - 0.11 * F64(cue.night.possible.size)
+}
 
 // The part of a gap that closes in this time, for something that lags by `lag` seconds.
 fn closing(seconds: F64, lag: F64) -> F64 { 1.0 - (-seconds / lag).exp() }
