@@ -21,7 +21,18 @@ main {
   min-height: 34rem;
   background: var(--paper);
   color: var(--ink);
+  transition: background-color 1.2s, color 0.6s;
 }
+
+main.light {
+  --paper: #f7efdf;
+  --ink: #35291f;
+  --faint: #73634f;
+  --rule: #d3c3a6;
+}
+
+/* A home's ink is chosen for the dark, and has to be deepened to show on paper. */
+main.light .inked { filter: brightness(0.5) saturate(1.8) }
 
 /* The stage has the title, the picture and the row of homes. */
 

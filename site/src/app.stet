@@ -1,22 +1,33 @@
 import ./homes_view { Homes }
+import ./morning_view { MorningSoFar, Pastimes }
 import ./night_view { NightSoFar, Reaches }
 import ./picture_view { Picture }
 import ./tale
 import ./telling
 
+live whereabouts = match tale.today {
+  some(today) => "{today.home.title}. You are {today.home.age}, with {today.home.company}."
+  none => telling.remaining(tale.tonight.possible.size)
+}
+
 view Page() {
-  <main class="dark">
+  <main class={if tale.today is none { "dark" } else { "light" }}>
     <section class="stage" aria-label="The homes">
       <header>
         <h1>"Which House Is This"</h1>
-        <p role="status">{telling.remaining(tale.tonight.possible.size)}</p>
+        <p role="status">{@whereabouts}</p>
       </header>
-      <Picture/>
+      <Picture key={tale.nights_slept}/>
       <Homes/>
     </section>
     <section class="tale" aria-label="The tale">
-      <div id="story" role="log" aria-label="What has happened" tabindex="0"><NightSoFar/></div>
-      <div id="choices" tabindex="-1"><Reaches/></div>
+      <div id="story" role="log" aria-label="What has happened" tabindex="0">
+        <NightSoFar/>
+        if tale.today is some(today) { <MorningSoFar today={today}/> }
+      </div>
+      <div id="choices" tabindex="-1">
+        if tale.today is some(today) { <Pastimes today={today}/> } else { <Reaches/> }
+      </div>
     </section>
   </main>
 }

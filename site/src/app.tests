@@ -1,18 +1,41 @@
-import test_tabs { BrowserTab, css, open_tab, role }
+import test_tabs { BrowserTab, css, open_tab, role, wait }
+import ./homes { Home }
+import ./mornings
 
 with test_tabs
+
+// The picture isn't what these tests look at, so it's given few frames.
+fn wake() -> BrowserTab {
+  tab = open_tab("/")
+  tab.set_frame_rate(1)
+  tab
+}
+
+pub table way_to(home: Home) -> List<Text> {
+  :terrace => ["Count the stairs", "Pace to the door", "Feel for a switch"]
+  :bakery  => ["Count the stairs", "Lie still and listen", "Call Bernie"]
+  :boat    => ["Pace to the door", "Put a foot down", "Feel for a switch"]
+  :avenue  => ["Count the stairs", "Pace to the door", "Call Anselm"]
+  :cottage => ["Feel for a switch", "Reach across the bed", "Call Bosun"]
+  :annex   => ["Pace to the door", "Feel for a switch", "Call Josie"]
+}
+
+pub fn reach_morning(tab: BrowserTab, home: Home) {
+  for label in way_to(home) { tab.click(label) }
+  wait(6s)
+}
 
 fn standing(tab: BrowserTab) -> List<Text> { tab.texts(css(".homes li:not(.erased) .age")) }
 
 test "the night begins with all six homes, and nothing yet felt" {
-  tab = open_tab("/")
+  tab = wake()
   expect standing(tab) == ["7", "20", "29", "43", "66", "84"]
   expect tab.texts(role(:status)) == ["It could be any of six homes."]
   expect tab.count(css(".sensation")) == 0
 }
 
 test "a reach is answered, and says which homes it ruled out and why" {
-  tab = open_tab("/")
+  tab = wake()
   tab.click("Count the stairs")
   expect tab.has_text(css(".sensation"), "Thirteen, and the ground arrives")
   expect tab.texts(css(".farewell")) == [
@@ -24,13 +47,13 @@ test "a reach is answered, and says which homes it ruled out and why" {
 }
 
 test "a double click reaches only once" {
-  tab = open_tab("/")
+  tab = wake()
   tab.double_click("Breathe in")
   expect tab.count(css(".sensation")) == 1 and tab.is_disabled("Breathe in")
 }
 
 test "only one name can be called in a night" {
-  tab = open_tab("/")
+  tab = wake()
   expect tab.is_enabled("Call Kit")
   tab.click("Call Mam")
   expect standing(tab) == ["20", "29", "43", "66", "84"]
@@ -38,7 +61,7 @@ test "only one name can be called in a night" {
 }
 
 test "a home that's held in mind is recalled, and says what each reach would find there" {
-  tab = open_tab("/")
+  tab = wake()
   tab.click("Put a foot down")
   tab.click("Remember The narrowboat")
   expect tab.has_text(css("#recollection"), "The water was an inch from your ear.")
@@ -61,7 +84,7 @@ test "a home that's held in mind is recalled, and says what each reach would fin
 }
 
 test "holding a home in mind doesn't save it, and once it's lost it can't be held" {
-  tab = open_tab("/")
+  tab = wake()
   tab.click("Remember The narrowboat")
   tab.click("Breathe in")
   expect standing(tab) == ["7", "20", "43", "84"]
@@ -69,8 +92,49 @@ test "holding a home in mind doesn't save it, and once it's lost it can't be hel
 }
 
 test "the keyboard keeps its place among the choices" {
-  tab = open_tab("/")
+  tab = wake()
   tab.press_in("Count the stairs", "enter")
   tab.press("tab")
   expect tab.is_focused("Pace to the door")
+}
+
+test "the light comes on by itself, a little after only one home is left" {
+  tab = wake()
+  for label in way_to(:bakery) { tab.click(label) }
+  wait(5s)
+  expect tab.texts(role(:status)) == ["Only one is left."]
+  expect tab.count(css("#choices button:enabled")) == 0 and tab.count(css(".morning")) == 0
+  wait(1s)
+  expect tab.texts(role(:status)) == ["Over the bakery. You are 20, with Bernie."]
+  expect tab.has_text(css("#morning"), "You are twenty, and have eleven shillings.")
+}
+
+test "each home has its own morning, with time for two things" {
+  set_time_limit(4m)
+  home = each(Home.all)
+  tab = wake()
+  reach_morning(tab, home)
+  tab.click(mornings.invitation(home, :outdoors))
+  expect tab.is_visible("There is time for one more.")
+  tab.click(mornings.invitation(home, :lingering))
+  expect tab.texts(css(".morning p")) == [
+    mornings.opening(home),
+    mornings.passage(home, :outdoors),
+    mornings.passage(home, :lingering),
+    mornings.closing(home),
+  ]
+  expect tab.is_disabled(mornings.invitation(home, :breakfast))
+}
+
+test "sleeping halfway through a morning starts a whole new night, even by a double click" {
+  tab = wake()
+  tab.click("Remember Gasworks Terrace")
+  reach_morning(tab, :cottage)
+  tab.double_click("Make the coffee his way")
+  expect tab.is_visible("There is time for one more.")
+  tab.point_at("Sleep, and wake another night", 30, 20)
+  tab.double_click("Sleep, and wake another night")
+  wait(10s)
+  expect standing(tab).size == 6 and tab.count(css("#choices button:enabled")) == 14
+  expect tab.count(css(".sensation, .morning, #recollection")) == 0
 }

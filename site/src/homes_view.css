@@ -34,4 +34,4 @@ small { color: inherit; font-size: 0.8rem; font-style: italic }
 
 .age { font-size: 1.5rem; line-height: 1.2 }
 .title { font-size: 0.9rem; line-height: 1.2 }
-.company { color: var(--faint); font-size: 0.82rem; font-style: italic; line-height: 1.3 }
+.company { opacity: 0.8; font-size: 0.82rem; font-style: italic; line-height: 1.3 }

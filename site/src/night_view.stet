@@ -7,7 +7,7 @@ import ./tale
 import ./telling
 
 pub view NightSoFar() {
-  <p class="passage">{telling.waking}</p>
+  <p class="passage" id="waking">{telling.waking}</p>
   for index, step in tale.tonight.steps key index {
     <Answer step={step} id="step-{index}"/>
   }
@@ -31,7 +31,7 @@ view Answer(step: Step, ...section) {
     <p class="sensation">{telling.prose(step.sensation)}</p>
     for home in step.erased {
       <p class="farewell">
-        <strong style.color={ink(home)}>{telling.denial(home)}</strong>
+        <strong class="inked" style.color={ink(home)}>{telling.denial(home)}</strong>
         " {telling.farewell(home, step.reach)}"
       </p>
     }

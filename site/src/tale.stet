@@ -1,8 +1,14 @@
 // The state of the tale, and everything that the player can do to it.
 import ./homes { Home, Reach }
+import ./morning { Morning, Pastime }
 import ./night { Night }
 
+// This leaves time to read the last answer, and to watch the last plan go.
+const wait_for_light = 6s
+
 pub var tonight = Night()
+pub var today: Morning? = none
+pub var nights_slept = 0
 
 // The home that the player is holding in mind. It has no say in the tale's answers.
 pub live held = if @chosen is some(home) and @tonight.possible.has(home) { @chosen } else { none }
@@ -20,6 +26,29 @@ pub fn dare(reach: Reach) {
 pub fn hold(home: Home) {
   @chosen = if @chosen == home { none } else { home }
   if @chosen is not none { turn_to("recollection") }
+}
+
+task bring_the_light {
+  run while @tonight.settled() is not none
+
+  await sleep(wait_for_light)
+  @today = Morning.after(@tonight)
+  @chosen = none
+  turn_to("morning")
+}
+
+pub fn spend(pastime: Pastime) {
+  if edit @today is some(today) { today.spend(pastime) }
+  Window.focus("choices")
+  turn_to("pastime-{pastime.name}")
+}
+
+pub fn sleep_again() {
+  @tonight = Night()
+  @today = none
+  @nights_slept += 1
+  Window.focus("choices")
+  turn_to("waking")
 }
 
 action turn_to(passage: Text) {

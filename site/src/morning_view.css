@@ -1,0 +1,8 @@
+.closing { font-style: italic; animation: appear 1.5s 1.5s both }
+
+.pastimes { display: grid; gap: 0.35rem; animation: appear 2s both }
+
+button { min-height: 2.6rem; padding: 0.15rem 0.5rem }
+
+#choices .sleep { border-color: transparent; color: var(--faint); font-style: italic }
+#choices button.sleep.due:enabled { background: #23243a; color: #f3ecdd }

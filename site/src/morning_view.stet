@@ -1,0 +1,40 @@
+// The morning in words: what has happened so far, and what there's still time for.
+import ./morning { Morning, Pastime }
+import ./mornings
+import ./tale
+
+pub view MorningSoFar(today: Morning) {
+  <section class="passage morning" id="morning">
+    <h2>"The light comes on"</h2>
+    <p>{mornings.opening(today.home)}</p>
+  </section>
+  for pastime in today.spent {
+    <section class="passage morning" id="pastime-{pastime.name}">
+      <h2>{mornings.invitation(today.home, pastime)}</h2>
+      <p>{mornings.passage(today.home, pastime)}</p>
+      if today.is_over() and today.spent.last() == pastime {
+        <p class="closing">{mornings.closing(today.home)}</p>
+      }
+    </section>
+  }
+}
+
+pub view Pastimes(today: Morning) {
+  <div class="pastimes" role="group" aria-labelledby="time-left">
+    <p class="aside" id="time-left">
+      match today.spent.size {
+        0 => "The morning has room for two of these."
+        1 => "There is time for one more."
+        else => "The other will have to keep."
+      }
+    </p>
+    for pastime in Pastime.all {
+      <button disabled={not today.has_time_for(pastime)} on.click={tale.spend(pastime)}>
+        {mornings.invitation(today.home, pastime)}
+      </button>
+    }
+    <button class="sleep" class.due={today.is_over()} on.click={tale.sleep_again()}>
+      "Sleep, and wake another night"
+    </button>
+  </div>
+}
