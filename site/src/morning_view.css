@@ -4,5 +4,5 @@
 
 button { min-height: 2.6rem; padding: 0.15rem 0.5rem }
 
-#choices .sleep { border-color: transparent; color: var(--faint); font-style: italic }
-#choices button.sleep.due:enabled { background: #23243a; color: #f3ecdd }
+:global(#choices) .sleep { border-color: transparent; color: var(--faint); font-style: italic }
+:global(#choices) button.sleep.due:enabled { background: #23243a; color: #f3ecdd }

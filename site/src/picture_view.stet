@@ -1,6 +1,7 @@
 // The canvas, and the loop that keeps it painted.
 import browser
 import ./picture/dark
+import ./picture/daylight
 import ./picture/motion { Cue, Motion }
 import ./plans/geometry { Area }
 import ./tale
@@ -8,10 +9,13 @@ import ./tale
 // A hidden tab gets no frames, so a longer gap than this counts as a pause.
 const longest_frame_seconds = 0.5
 
-live cue = Cue { night: tale.tonight, held: tale.held }
+live cue = Cue { night: tale.tonight, held: tale.held, today: tale.today }
 
-live description = "Floor plans, laid over one another in the dark: "
-  + tale.tonight.possible.map(home => home.title).join(", ")
+live description = match tale.today {
+  some(today) => "{today.home.title} in the morning sun, opened like a doll’s house"
+  none => "Floor plans, laid over one another in the dark: "
+    + tale.tonight.possible.map(home => home.title).join(", ")
+}
 
 pub view Picture() {
   <div class="picture">
@@ -31,7 +35,9 @@ fn animate(canvas: HTMLCanvasElement) {
     }
 
     last_frame = now
-    dark.paint(pen, wipe(canvas, pen), tale.tonight, moving)
+    area = wipe(canvas, pen)
+    if moving.light() < 1.0 { dark.paint(pen, area, tale.tonight, moving) }
+    if tale.today is some(today) { daylight.paint(pen, area, today, moving) }
   }
 }
 

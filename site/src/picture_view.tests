@@ -1,5 +1,7 @@
 import test_tabs { BrowserTab, TestColor, css, open_blank_tab, wait }
+import ./app { reach_morning }
 import ./homes { Home, Reach }
+import ./morning { Morning }
 import ./night { night_after }
 import ./picture/camera { Camera }
 import ./plans/geometry { Point }
@@ -18,7 +20,8 @@ fn open_still_tab() -> BrowserTab {
 // The color that's painted at a point of a home's plan, once these reaches have played out.
 fn color_on(tab: BrowserTab, reaches: [Reach], home: Home, point: Point) -> TestColor {
   var still = Motion()
-  still.skip_ahead(Cue { night: night_after(reaches) })
+  tonight = night_after(reaches)
+  still.skip_ahead(Cue { night: tonight, today: Morning.after(tonight) })
   box = tab.bounding_box(css("canvas"))
   at = Camera(still.pose(home), still.frame, Area(0, 0, box.width, box.height)).pixel(point)
   tab.color_at(css("canvas"), at.x, at.y)
@@ -57,4 +60,18 @@ test "the plan that's held in mind brightens, and the others dim" {
   wait(1s)
   expect color_on(tab, [], :terrace, Point(8, 2)).a > terrace
   expect 0 < color_on(tab, [], :bakery, Point(3, 7.7)).a < bakery
+}
+
+const way_to_cottage: List<Reach> = [:sense(:switch), :sense(:bed), :call(:bosun)]
+
+test "the morning at Shingle End has a beach and a sea, and the next night is dark again" {
+  tab = open_still_tab()
+  reach_morning(tab, :cottage)
+  wait(1s)
+  expect is_close(color_on(tab, way_to_cottage, :cottage, Point(8, 2)), 228, 211, 175)
+  expect is_close(color_on(tab, way_to_cottage, :cottage, Point(11, 3, z: -0.1)), 135, 183, 215)
+
+  tab.click("Sleep, and wake another night")
+  wait(1s)
+  expect is_close(color_on(tab, [], :terrace, Point(8, 2)), 242, 145, 126)
 }

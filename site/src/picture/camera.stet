@@ -1,10 +1,16 @@
+import ../model/solid { depth_scale, height_scale }
 import ../plans/geometry { Area, Point }
+import ./easing { mix }
 
-// How a plan is held up to the eye.
-pub data Pose { pivot: Point, degrees: F64 }
+// How a plan is held up to the eye. As `tilt` goes from 0 to 1 the plan leans away, and as `rise`
+// does, things get their height.
+pub data Pose { pivot: Point, degrees: F64, tilt: F64 = 0.0, rise: F64 = 0.0 }
 
 // Where a point of the plan falls in the plane of the picture, still in meters.
-pub fn Pose.flatten(self, point: Point) -> Point { (point - @pivot).turned(@degrees.to_radians()) }
+pub fn Pose.flatten(self, point: Point) -> Point {
+  turned = (point - @pivot).turned(@degrees.to_radians())
+  Point(turned.x, turned.y * mix(1.0, depth_scale, @tilt) - point.z * height_scale * @rise)
+}
 
 // Takes points of a plan to pixels.
 pub data Camera { pose: Pose, origin: Point, scale: F64 }

@@ -1,11 +1,14 @@
 // The picture's own sense of time. The tale changes at once, and the picture catches up with it, so
 // no animation can ever hold up the player or change an answer.
 import ../homes { Home }
+import ../model/decor { surroundings }
+import ../model/house { wall_height }
+import ../morning { Morning }
 import ../night { Night }
 import ../plans/geometry { Area }
 import ../plans/survey { plan_of }
 import ./camera { Pose }
-import ./easing { mix, progress }
+import ./easing { eased, mix, progress }
 
 // These are seconds after a reach.
 const erasing_starts = 1.2
@@ -15,7 +18,7 @@ const erasing_ends = 3.8
 const long_enough = 60.0
 
 // All that the picture knows of the tale.
-pub data Cue { night: Night, held: Home? = none }
+pub data Cue { night: Night, held: Home? = none, today: Morning? = none }
 
 pub type Motion {
   pub readonly seconds: F64 = 0.0,
@@ -23,6 +26,7 @@ pub type Motion {
   pub readonly frame: Area = Area(-5, -5, 10, 10),
   // When each of the night's steps was first seen.
   step_times: List<F64> = [],
+  since_light: F64 = 0.0,
   brightness: List<F64> = List.filled(Home.all.size, 0.0),
 }
 
@@ -32,17 +36,19 @@ pub fn Motion.advance(edit self, cue: Cue, seconds: F64) {
   night = cue.night
   while @step_times.size < night.steps.size { @step_times.push(@seconds) }
   @seconds += seconds
+  if cue.today is not none { @since_light += seconds }
 
   for home in Home.all {
     @brightness[Int(home)] =
       mix(@brightness_of(home), due_brightness(cue, home), closing(seconds, 0.3))
   }
 
+  // The frame follows more closely in the light, to keep up with the model as it turns.
   in_view = Home.all.filter(home => @erased(night, home) < 0.8)
   @frame = blend(
     @frame,
     Area.around(in_view.flat_map(home => @extent(home).corners())),
-    closing(seconds, 0.6),
+    closing(seconds, mix(0.6, 0.08, @light())),
   )
 }
 
@@ -63,17 +69,31 @@ pub fn Motion.erased(self, night: Night, home: Home) -> F64 {
   progress(@since_step(index), erasing_starts, erasing_ends)
 }
 
-// Each plan sways a little round the sleeper, at a pace of its own.
+// How far the light has spread, from 0 to 1.
+pub fn Motion.light(self) -> F64 { eased(@since_light, 0.0, 1.6) }
+
+// In the dark, each plan sways a little round the sleeper, at a pace of its own. In the light it
+// turns a corner to the eye, by the shorter way, and only then stands up.
 pub fn Motion.pose(self, home: Home) -> Pose {
   plan = plan_of(home)
   sway = 2.0 * (@seconds * (0.2 + 0.03 * F64(Int(home)))).sin_full_range()
-  Pose { pivot: plan.sleeper(), degrees: plan.bearing + sway }
+  Pose {
+    pivot: plan.sleeper(),
+    degrees: mix(plan.bearing + sway, 45.0, eased(@since_light, 0.6, 3.0)),
+    tilt: eased(@since_light, 1.0, 3.0),
+    rise: eased(@since_light, 2.6, 4.4),
+  }
 }
 
 fn Motion.extent(self, home: Home) -> Area {
   (plan, pose) = (plan_of(home), @pose(home))
-  corners = plan.rooms.flat_map(room => room.area.corners()) + plan.stairs.corners()
-  Area.around(corners.map(corner => pose.flatten(corner))).grown(0.7)
+  var corners = plan.rooms.flat_map(room => room.area.corners(z: room.height() + wall_height))
+    + plan.stairs.corners()
+  if @since_light > 0.0 {
+    corners += surroundings(home).flat_map(ground => ground.area.corners(z: ground.bottom))
+  }
+
+  Area.around(corners.map(corner => pose.flatten(corner))).grown(mix(0.7, 0.4, pose.rise))
 }
 
 // The fewer homes there are, the surer each one looks.
