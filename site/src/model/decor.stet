@@ -1,5 +1,6 @@
 // The colors of each home, and the land or water that it stands in.
 import ../homes { Home }
+import ../picture/easing { scatter }
 import ../plans/geometry { Area }
 import ./solid { Color, Solid }
 
@@ -31,9 +32,23 @@ pub fn surroundings(home: Home) -> List<Solid> {
     :cottage => [
       land(Area(-0.5, -0.5, 9.7, 7.4), 0xe0cda6),
       Solid(Area(9.2, -0.5, 2, 7.4), -0.45, -0.1, 0x74add4, shape: :water),
-    ]
+    ] + pebbles(Area(6.2, -0.3, 2.8, 4.4))
     :annex => [land(Area(-0.5, -0.5, 9.2, 7.7), 0xcfc4a8)]
   }
 }
 
 fn land(area: Area, color: Color) -> Solid { Solid(area, -0.45, -0.05, color) }
+
+fn pebbles(beach: Area) -> List<Solid> {
+  List.filled_by(36, index => {
+    seed = F64(index)
+    size = 0.1 + 0.14 * scatter(seed + 0.3)
+    area = Area(
+      beach.west + beach.width() * scatter(seed),
+      beach.north + beach.depth() * seed / 36.0,
+      size,
+      size,
+    )
+    Solid(area, -0.05, 0, if index % 3 == 0 { 0xf4eee0 } else { 0xb3a792 }, shape: :drum)
+  })
+}

@@ -1,9 +1,10 @@
 // Builds the model of a home from its plan.
 import ../homes { Home }
 import ../plans/geometry { Area, Point }
-import ../plans/plan { Plan, Room, step_height, window_width }
+import ../plans/plan { Piece, Plan, Room, step_height, window_width }
 import ../plans/survey { plan_of }
 import ./decor { Decor, decor_of, ground_level, surroundings }
+import ./furniture
 import ./solid { Color, Solid }
 
 pub const wall_height = 1.9
@@ -22,8 +23,32 @@ pub fn build(home: Home) -> List<Solid> {
 
   solids += staircase(drawn)
   for at in drawn.windows { solids += window(home, at) }
+  for piece in drawn.pieces {
+    solids += standing(drawn, piece, furniture.furnish(piece, colors.accent))
+  }
 
-  solids
+  solids + standing(drawn, Piece { kind: :bed, area: drawn.bed }, own_bed(home))
+}
+
+// The covers are the ones that the hand found in the dark.
+fn own_bed(home: Home) -> List<Solid> {
+  area = plan_of(home).bed
+  if home.answer(:sense(:covers)) == :quilt {
+    furniture.bed(area, :patchwork, 0xc4553f)
+  } else {
+    furniture.bed(area, :block, 0x5c6058)
+  }
+}
+
+// Puts a piece's parts on its floor, with a shadow on the side away from the sun.
+fn standing(drawn: Plan, piece: Piece, take parts: List<Solid>) -> List<Solid> {
+  if piece.kind is not :rug | :pond | :tree | :plant | :tub | :lamppost {
+    parts.push(
+      Solid(Area { ..piece.area, south: piece.area.south + 0.14 }, 0, 0, 0x33284a, shape: :shadow)
+    )
+  }
+
+  parts.map(part => part.raised(drawn.height_at(piece.area.center())))
 }
 
 fn floor(room: Room, ground: F64, colors: Decor) -> Solid {
@@ -43,18 +68,23 @@ fn floor(room: Room, ground: F64, colors: Decor) -> Solid {
 // see in.
 fn wall(line: Area, room: Room, color: Color) -> Solid {
   inside = room.area.grown(-wall_thickness)
-  area = if line.runs_east() {
-    Area { ..line, north: min(line.north, inside.south), south: max(line.south, inside.north) }
+  is_far = line.south == 0.0 or line.east == 0.0
+  var area = line
+  if line.runs_east() {
+    area.north = min(line.north, inside.south)
+    area.south = max(line.south, inside.north)
+
+    // No two walls may share a corner, or there would be no right order to paint them in.
+    area.west = max(line.west, wall_thickness)
   } else {
-    Area {
-      west: min(line.west, inside.east),
-      east: max(line.east, inside.west),
-      north: max(line.north, inside.north),
-      south: min(line.south, inside.south),
+    area.west = min(line.west, inside.east)
+    area.east = max(line.east, inside.west)
+    if not is_far {
+      area.north = max(line.north, inside.north)
+      area.south = min(line.south, inside.south)
     }
   }
 
-  is_far = line.south == 0.0 or line.east == 0.0
   Solid(area, 0, if is_far { wall_height } else { cut_wall_height }, color).raised(room.height())
 }
 
@@ -66,7 +96,7 @@ fn staircase(drawn: Plan) -> List<Solid> {
   )
 }
 
-// A window that faces the sun also throws a patch of it on the floor.
+// A square window that faces the sun also throws a patch of it on the floor.
 fn window(home: Home, at: Point) -> List<Solid> {
   faces_sun = plan_of(home).runs_east_at(at)
   half = window_width / 2.0
@@ -85,7 +115,7 @@ fn window(home: Home, at: Point) -> List<Solid> {
       shape: if home == :boat { :porthole } else { :window },
     ),
   ]
-  if faces_sun {
+  if faces_sun and home != :boat {
     solids.push(Solid(Area(pane.west, 0.7, window_width, 1.2), 0, 0, 0xfff3c4, shape: :sunlight))
   }
 

@@ -37,8 +37,8 @@ fn paint_sky(pen: CanvasRenderingContext2D, canvas: Area, home: Home) {
   (center, radius) = (canvas.center(), 0.49 * min(canvas.width(), canvas.depth()))
   sky = pen.create_linear_gradient(0, center.y - radius, 0, center.y + radius)
   sky.add_color_stop(0, lit(decor_of(home).sky))
-  sky.add_color_stop(0.55, lit(0xfde6bd))
-  sky.add_color_stop(1, lit(0xfde6bd, opacity: 0.0))
+  sky.add_color_stop(0.5, lit(0xfff0d4))
+  sky.add_color_stop(1, lit(0xfdd9a0, opacity: 0.0))
   pen.fill_style = sky
   pen.begin_path()
   pen.arc(center.x, center.y, radius, 0, tau)

@@ -35,7 +35,7 @@ const terrace = Plan {
     Piece(:rug, 5, 1.4, 0.8, 1.3),
     Piece(:table, 6.1, 2.1, 0.9, 1.3),
     Piece(:chair, 6.35, 1.6, 0.4, 0.4),
-    Piece(:tub, 0.4, 3.3, 0.8, 0.8),
+    Piece(:tub, 4.5, 5.1, 0.8, 0.8),
     Piece(:washing, 0.3, 4.4, 2.7, 0.08),
   ],
   bearing: -4,
