@@ -1,5 +1,6 @@
 import test_tabs { BrowserTab, css, open_tab, role, wait }
 import ./homes { Home }
+import ./morning { way_to }
 import ./mornings
 
 with test_tabs
@@ -11,17 +12,8 @@ fn wake() -> BrowserTab {
   tab
 }
 
-pub table way_to(home: Home) -> List<Text> {
-  :terrace => ["Count the stairs", "Pace to the door", "Feel for a switch"]
-  :bakery  => ["Count the stairs", "Lie still and listen", "Call Bernie"]
-  :boat    => ["Pace to the door", "Put a foot down", "Feel for a switch"]
-  :avenue  => ["Count the stairs", "Pace to the door", "Call Anselm"]
-  :cottage => ["Feel for a switch", "Reach across the bed", "Call Bosun"]
-  :annex   => ["Pace to the door", "Feel for a switch", "Call Josie"]
-}
-
 pub fn reach_morning(tab: BrowserTab, home: Home) {
-  for label in way_to(home) { tab.click(label) }
+  for reach in way_to(home) { tab.click(telling.label(reach)) }
   wait(6s)
 }
 
@@ -100,7 +92,7 @@ test "the keyboard keeps its place among the choices" {
 
 test "the light comes on by itself, a little after only one home is left" {
   tab = wake()
-  for label in way_to(:bakery) { tab.click(label) }
+  for reach in way_to(:bakery) { tab.click(telling.label(reach)) }
   wait(5s)
   expect tab.texts(role(:status)) == ["Only one is left."]
   expect tab.count(css("#choices button:enabled")) == 0 and tab.count(css(".morning")) == 0

@@ -1,7 +1,7 @@
 import test_tabs { BrowserTab, TestColor, css, open_blank_tab, wait }
 import ./app { reach_morning }
 import ./homes { Home, Reach }
-import ./morning { Morning }
+import ./morning { Morning, way_to }
 import ./night { night_after }
 import ./picture/camera { Camera }
 import ./plans/geometry { Point }
@@ -62,16 +62,26 @@ test "the plan that's held in mind brightens, and the others dim" {
   expect 0 < color_on(tab, [], :bakery, Point(3, 7.7)).a < bakery
 }
 
-const way_to_cottage: List<Reach> = [:sense(:switch), :sense(:bed), :call(:bosun)]
-
 test "the morning at Shingle End has a beach and a sea, and the next night is dark again" {
   tab = open_still_tab()
   reach_morning(tab, :cottage)
   wait(1s)
-  expect is_close(color_on(tab, way_to_cottage, :cottage, Point(8, 6.4)), 228, 211, 175)
-  expect is_close(color_on(tab, way_to_cottage, :cottage, Point(11, 3, z: -0.1)), 135, 183, 215)
+  expect is_close(color_on(tab, way_to(:cottage), :cottage, Point(8, 6.4)), 228, 211, 175)
+  expect is_close(color_on(tab, way_to(:cottage), :cottage, Point(11, 3, z: -0.1)), 135, 183, 215)
 
   tab.click("Sleep, and wake another night")
   wait(1s)
   expect is_close(color_on(tab, [], :terrace, Point(8, 2)), 242, 145, 126)
+}
+
+test "the player's figure, in red, goes to where the morning is being spent" {
+  tab = open_still_tab()
+  reach_morning(tab, :cottage)
+  wait(1s)
+  (by_the_bed, by_the_sea) = (Point(2, 0.7, z: 2.6), Point(8.6, 4.4, z: 0.65))
+  expect is_close(color_on(tab, way_to(:cottage), :cottage, by_the_bed), 214, 56, 43)
+  tab.click("Take Bosun down to the sea")
+  wait(1s)
+  expect is_close(color_on(tab, way_to(:cottage), :cottage, by_the_sea), 214, 56, 43)
+  expect not is_close(color_on(tab, way_to(:cottage), :cottage, by_the_bed), 214, 56, 43)
 }

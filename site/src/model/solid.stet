@@ -1,6 +1,7 @@
 // In the morning the plan stands up as a model, which is seen from above its southeast corner.
 import ../plans/geometry { Area }
 import ../plans/plan { Surface }
+import ./walk { Actor }
 
 // A color is written as its usual six hex digits, as in 0xffcc00.
 pub type Color = Int where 0 <= it <= 0xffffff
@@ -17,6 +18,7 @@ pub type Shape =
   | porthole
   | shadow
   | sunlight
+  | actor(Actor)
 
 // Whatever its shape, a solid is ordered as the box that it fits in.
 pub data Solid { shape: Shape, area: Area, bottom: F64, top: F64, color: Color }

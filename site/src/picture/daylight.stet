@@ -5,12 +5,14 @@ import ../homes { Home }
 import ../model/decor { decor_of }
 import ../model/house
 import ../model/solid { back_to_front }
+import ../model/walk
 import ../morning { Morning }
-import ../plans/geometry { Area }
+import ../plans/geometry { Area, Point }
 import ../plans/survey { plan_of }
 import ./brush { Brush, lit }
 import ./camera { Camera }
 import ./motion { Motion }
+import ./people
 import ./shapes
 
 pub fn paint(pen: CanvasRenderingContext2D, canvas: Area, today: Morning, motion: Motion) {
@@ -26,8 +28,15 @@ pub fn paint(pen: CanvasRenderingContext2D, canvas: Area, today: Morning, motion
   }
 
   paint_sky(pen, canvas, today.home)
-  for part in back_to_front(house.build(today.home)) {
-    shapes.paint(Brush { pen, camera }, part, motion.seconds)
+  paint_birds(pen, canvas, motion.seconds)
+  brush = Brush { pen, camera }
+  figures = walk.figures(today, motion.walked)
+  for part in back_to_front(house.build(today.home) + figures) {
+    shapes.paint(brush, part, motion.seconds)
+  }
+
+  for figure in figures {
+    if figure.shape is :actor(actor) { people.paint_name(brush, figure, actor) }
   }
 
   pen.restore()
@@ -43,4 +52,29 @@ fn paint_sky(pen: CanvasRenderingContext2D, canvas: Area, home: Home) {
   pen.begin_path()
   pen.arc(center.x, center.y, radius, 0, tau)
   pen.fill()
+}
+
+fn paint_birds(pen: CanvasRenderingContext2D, canvas: Area, seconds: F64) {
+  size = min(canvas.width(), canvas.depth())
+  pen.begin_path()
+  for bird in [0.0, 1.0, 2.3] {
+    turn = seconds * 0.15 + bird
+    at = canvas.center()
+      + Point(0.36 + 0.08 * turn.cos_full_range(), 0.03 * (turn + bird).sin_full_range() - 0.4)
+        * size
+    wing = Point(0.014, 0.004 * (seconds * 4.0 + bird * 2.0).sin_full_range() - 0.003) * size
+    for side in [-1.0, 1.0] {
+      pen.move_to(at.x, at.y)
+      pen.quadratic_curve_to(
+        at.x + side * wing.x / 2.0,
+        at.y - wing.x / 2.0,
+        at.x + side * wing.x,
+        at.y + wing.y,
+      )
+    }
+  }
+
+  pen.stroke_style = lit(0x73634f)
+  pen.line_width = 1.2
+  pen.stroke()
 }

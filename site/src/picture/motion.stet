@@ -3,6 +3,7 @@
 import ../homes { Home }
 import ../model/decor { surroundings }
 import ../model/house { wall_height }
+import ../model/walk { walk_on }
 import ../morning { Morning }
 import ../night { Night }
 import ../plans/geometry { Area }
@@ -24,6 +25,8 @@ pub type Motion {
   pub readonly seconds: F64 = 0.0,
   // The part of the picture's plane that's in view.
   pub readonly frame: Area = Area(-5, -5, 10, 10),
+  // How many of the morning's scenes the player's figure has got through.
+  pub readonly walked: F64 = 0.0,
   // When each of the night's steps was first seen.
   step_times: List<F64> = [],
   since_light: F64 = 0.0,
@@ -36,7 +39,10 @@ pub fn Motion.advance(edit self, cue: Cue, seconds: F64) {
   night = cue.night
   while @step_times.size < night.steps.size { @step_times.push(@seconds) }
   @seconds += seconds
-  if cue.today is not none { @since_light += seconds }
+  if cue.today is some(today) {
+    @since_light += seconds
+    @walked = walk_on(today, @walked, seconds)
+  }
 
   for home in Home.all {
     @brightness[Int(home)] =

@@ -5,6 +5,7 @@ import ../plans/geometry { Area, Point }
 import ../plans/plan { Surface }
 import ./brush { Brush, lit }
 import ./easing { mix, scatter }
+import ./people
 
 const south_light = -0.24
 const east_light = -0.08
@@ -22,6 +23,7 @@ pub fn paint(brush: Brush, solid: Solid, seconds: F64) {
     :patchwork => patchwork(brush, solid)
     :window => window(brush, solid)
     :porthole => porthole(brush, solid)
+    :actor(actor) => people.paint(brush, solid, actor, seconds)
     :shadow => brush.wash(solid.area.corners(z: solid.top), lit(solid.color, opacity: 0.14))
     :sunlight => sunlight(brush, solid, seconds)
   }

@@ -76,7 +76,13 @@ pub fn Plan.sleeper(self) -> Point {
   side.along(0, 0.6).center()
 }
 
+// The height of the floor, or of the stair, at this point.
 pub fn Plan.height_at(self, point: Point) -> F64 {
+  treads = @treads()
+  if treads.find_where(tread => tread.has(point)) is some(index) {
+    return F64(treads.size - index) * step_height
+  }
+
   @rooms.first_where(room => room.area.has(point))?.height() else 0.0
 }
 

@@ -23,7 +23,7 @@ const terrace = Plan {
   ],
   doors: [Point(3.2, 2.45), Point(4.2, 0.5), Point(4.2, 3.9)],
   windows: [Point(2.4, 0), Point(7.3, 0)],
-  stairs: Area(4.3, 0.1, 2.5, 0.8),
+  stairs: Area(4.2, 0.1, 2.6, 0.8),
   bed: Area(0.2, 0.1, 1.4, 2),
   bedside: Point(1.9, 1.2),
   light: Point(1.8, 0.3),
@@ -50,7 +50,7 @@ const bakery = Plan {
   ],
   doors: [Point(1.5, 3.2), Point(0.5, 4.1), Point(5.2, 7.1)],
   windows: [Point(3.3, 0), Point(2, 0), Point(0, 7.1)],
-  stairs: Area(0.1, 4.2, 0.8, 2.5),
+  stairs: Area(0.1, 4.1, 0.8, 2.6),
   bed: Area(4.25, 0.1, 0.8, 2),
   bedside: Point(3.9, 1.3),
   light: Point(4, 0.3),
@@ -79,7 +79,7 @@ const boat = Plan {
   ],
   doors: [Point(5.4, 1.8), Point(1.6, 1.8), Point(8.8, 1.8)],
   windows: [Point(3.2, 0), Point(4.6, 0), Point(7.6, 0)],
-  stairs: Area(1.7, 1.4, 0.9, 0.8),
+  stairs: Area(1.6, 1.4, 1, 0.8),
   bed: Area(6.6, 0.1, 2, 1.25),
   bedside: Point(7.2, 1.8),
   light: Point(6.2, 0.5),
@@ -107,7 +107,7 @@ const avenue = Plan {
   ],
   doors: [Point(3.2, 2.6), Point(3.2, 4), Point(4.3, 0.5), Point(7.6, 4.2)],
   windows: [Point(1.3, 0), Point(0, 4.8), Point(7.6, 0)],
-  stairs: Area(4.4, 0.1, 2.5, 0.8),
+  stairs: Area(4.3, 0.1, 2.6, 0.8),
   bed: Area(0.1, 0.3, 2, 1.5),
   bedside: Point(1.5, 2.1),
   light: Point(0.1, 2.1),
@@ -165,7 +165,7 @@ const annex = Plan {
   ],
   doors: [Point(1.4, 5.6), Point(0.7, 3.2), Point(4.8, 6)],
   windows: [Point(1.7, 0), Point(0, 1.9), Point(0, 5.3)],
-  stairs: Area(0.3, 3.3, 0.8, 1),
+  stairs: Area(0.3, 3.2, 0.8, 1.1),
   bed: Area(3.4, 3.35, 0.95, 2),
   bedside: Point(3, 4.8),
   light: Point(3.2, 3.5),
