@@ -1,3 +1,4 @@
+import ./album
 import ./homes_view { Homes }
 import ./morning_view { MorningSoFar, Pastimes }
 import ./night_view { NightSoFar, Reaches }
@@ -14,8 +15,11 @@ view Page() {
   <main class={if tale.today is none { "dark" } else { "light" }}>
     <section class="stage" aria-label="The homes">
       <header>
-        <h1>"Which House Is This"</h1>
-        <p role="status">{@whereabouts}</p>
+        <hgroup>
+          <h1>"Which House Is This"</h1>
+          <p role="status">{@whereabouts}</p>
+        </hgroup>
+        if not album.found.is_empty() { <p class="tally">"{album.found.size} of 6 mornings"</p> }
       </header>
       <Picture key={tale.nights_slept}/>
       <Homes/>

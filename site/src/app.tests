@@ -6,7 +6,7 @@ import ./mornings
 with test_tabs
 
 // The picture isn't what these tests look at, so it's given few frames.
-fn wake() -> BrowserTab {
+pub fn wake() -> BrowserTab {
   tab = open_tab("/")
   tab.set_frame_rate(1)
   tab

@@ -1,4 +1,5 @@
 // The six homes, what can be tried in the dark, and what each home would answer.
+import json { Json }
 
 // The homes are in the order that they were lived in.
 pub table Home | age: Int | title: Str         | company: Str {
@@ -9,6 +10,8 @@ pub table Home | age: Int | title: Str         | company: Str {
   cottage      | 66       | "Shingle End"      | "Bosun"
   annex        | 84       | "The garden room"  | "Josie and Kit"
 }
+
+pub Home is Json
 
 pub type Sense = stairs | paces | switch | covers | bed | floor | listen | breathe
 

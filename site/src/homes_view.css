@@ -32,6 +32,7 @@ button[aria-pressed="true"]:enabled { background: color-mix(in srgb, currentColo
 
 small { color: inherit; font-size: 0.8rem; font-style: italic }
 
+.when { display: flex; align-items: baseline; gap: 0.25rem }
 .age { font-size: 1.5rem; line-height: 1.2 }
 .title { font-size: 0.9rem; line-height: 1.2 }
 .company { opacity: 0.8; font-size: 0.82rem; font-style: italic; line-height: 1.3 }

@@ -1,4 +1,5 @@
 // The morning in words: what has happened so far, and what there's still time for.
+import ./album
 import ./morning { Morning, Pastime }
 import ./mornings
 import ./tale
@@ -14,6 +15,7 @@ pub view MorningSoFar(today: Morning) {
       <p>{mornings.passage(today.home, pastime)}</p>
       if today.is_over() and today.spent.last() == pastime {
         <p class="closing">{mornings.closing(today.home)}</p>
+        if album.is_complete { <p class="last-words">{mornings.last_words}</p> }
       }
     </section>
   }

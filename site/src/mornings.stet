@@ -61,3 +61,6 @@ pub table closing(home: Home) -> Str {
   :cottage => "The tide turns, without making anything of it. It is not the home you would have picked, out of the six. But somebody here wants his breakfast, and it is turning out fine."
   :annex   => "“You look miles away,” says Josie. “Did you sleep?” On and off, you tell her. You say you had some people to see."
 }
+
+// This ends a morning once all six have been found.
+pub const last_words = "That is all six. You used to think that you had left each one for the next. But the same hand goes out in the same dark, and they are all still there, one inside another, with everybody home. It only depends what you reach for."

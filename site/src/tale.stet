@@ -1,4 +1,5 @@
 // The state of the tale, and everything that the player can do to it.
+import ./album
 import ./homes { Home, Reach }
 import ./morning { Morning, Pastime }
 import ./night { Night }
@@ -35,6 +36,7 @@ task bring_the_light {
   @today = Morning.after(@tonight)
   @chosen = none
   turn_to("morning")
+  if @today is some(today) { album.keep(today.home) }
 }
 
 pub fn spend(pastime: Pastime) {
