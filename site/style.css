@@ -44,8 +44,8 @@ main.light .inked { filter: brightness(0.5) saturate(1.8) }
 
 .stage header { display: flex; align-items: start; padding: 1.5rem 2rem 0.5rem }
 .stage hgroup { flex: 1 }
-.stage header .tally { margin: 0.35rem 0.6rem 0; white-space: nowrap }
-.stage header p { margin: 0.1rem 0 0; color: var(--faint); font-style: italic }
+.tally { margin: 0.35rem 0.6rem 0; white-space: nowrap }
+.stage hgroup p, .tally { margin: 0.1rem 0 0; color: var(--faint); font-style: italic }
 
 h1 { margin: 0; font-size: 1.7rem; font-weight: 400; letter-spacing: 0.01em }
 

@@ -5,6 +5,7 @@ import ./night_view { NightSoFar, Reaches }
 import ./picture_view { Picture }
 import ./tale
 import ./telling
+import ./tools_view { Tools }
 
 live whereabouts = match tale.today {
   some(today) => "{today.home.title}. You are {today.home.age}, with {today.home.company}."
@@ -20,6 +21,7 @@ view Page() {
           <p role="status">{@whereabouts}</p>
         </hgroup>
         if not album.found.is_empty() { <p class="tally">"{album.found.size} of 6 mornings"</p> }
+        <Tools/>
       </header>
       <Picture key={tale.nights_slept}/>
       <Homes/>

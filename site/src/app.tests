@@ -130,3 +130,29 @@ test "sleeping halfway through a morning starts a whole new night, even by a dou
   expect standing(tab).size == 6 and tab.count(css("#choices button:enabled")) == 14
   expect tab.count(css(".sensation, .morning, #recollection")) == 0
 }
+
+test "starting another night just before the light comes on calls that morning off" {
+  tab = wake()
+  for reach in way_to(:boat) { tab.click(telling.label(reach)) }
+  wait(5s)
+  tab.click("Start another night")
+  for reach in way_to(:bakery) { tab.click(telling.label(reach)) }
+  wait(3s)
+  expect tab.count(css(".morning, .found")) == 0
+  wait(3s)
+  expect tab.texts(css(".found .title")) == ["Over the bakery"]
+}
+
+test "the help gives the rule for ties, and reading it leaves the night as it was" {
+  tab = wake()
+  tab.click("Feel the covers")
+  tab.click("How the dark answers")
+  expect tab.has_text(role(:dialog), "In a tie, a voice beats silence.")
+  tab.press("escape")
+  expect tab.count(role(:dialog)) == 0 and standing(tab) == ["7", "29", "43", "66", "84"]
+}
+
+test "clicking about at random breaks nothing" {
+  set_time_limit(2m)
+  wake().run_random_steps(40)
+}

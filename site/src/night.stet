@@ -1,6 +1,6 @@
 // The rules of a night. No home is picked in advance: the tale only ever commits to what it has
 // already said.
-import ./homes { Home, Reach, Sensation, Sense }
+import ./homes { Home, Name, Reach, Sensation, Sense }
 
 pub data Step { reach: Reach, sensation: Sensation, erased: List<Home> }
 
@@ -123,6 +123,24 @@ fn standing(possible: [Home], reach: Reach, home: Home) -> (Int, Bool, Int) {
 
 spec fn preserved(possible: [Home], reach: Reach, sensation: Sensation) -> Int {
   possible.count(home => home.answer(reach) == sensation)
+}
+
+// This is the help's advice: a name is answered just when that person is in at least half of the
+// homes that are left.
+pub proof fn is_answered_by_half(possible: [Home], name: Name) {
+  require not possible.is_empty()
+
+  spec voices = preserved(possible, :call(name), :voice(name))
+  claim (choose_answer(possible, :call(name)) == :voice(name)) == (2 * voices >= possible.size)
+
+  is_voice_or_silence(possible, name)
+}
+
+proof fn is_voice_or_silence(possible: [Home], name: Name) {
+  spec voices = preserved(possible, :call(name), :voice(name))
+  claim voices + preserved(possible, :call(name), :silence(name)) == possible.size
+
+  if not possible.is_empty() { is_voice_or_silence(possible[..possible.size - 1], name) }
 }
 
 // Nobody is left in the dark with nothing to try, and nothing can be tried once the light is on.

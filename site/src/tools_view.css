@@ -1,0 +1,2 @@
+.tools { display: flex }
+.tools button { color: var(--faint) }

@@ -1,0 +1,45 @@
+// The small buttons beside the title, and the page of help.
+import icons { Icon }
+import widgets/dialog
+import widgets/tooltips
+import ./tale
+
+pub view Tools() {
+  var shows_help = false
+
+  <div class="tools">
+    <button
+      class="ghost icon"
+      aria-label="Start another night"
+      data-tip="Start another night"
+      disabled={tale.tonight.steps.is_empty()}
+      on.click={tale.sleep_again()}
+    >
+      <Icon name={icons.rotate_ccw}/>
+    </button>
+    <button
+      class="ghost icon"
+      aria-label="How the dark answers"
+      data-tip="How the dark answers"
+      on.click={@shows_help = true}
+    >
+      <Icon name={icons.circle_question_mark}/>
+    </button>
+  </div>
+  <tooltips.Tooltips/>
+  if @shows_help { <Help on.close={@shows_help = false}/> }
+}
+
+view Help(on.close) {
+  <dialog.Dialog aria-labelledby="help-title" on.close={on.close()}>
+    <h2 id="help-title">"How the dark answers"</h2>
+    <p>
+      "No home has been picked for you. Whatever you reach for, you get the answer that is true of the most homes still standing. The others are gone for the night."
+    </p>
+    <p>"In a tie, a voice beats silence. Otherwise the earliest home has its way."</p>
+    <p>
+      "So to wake in one home, hold it in mind, and reach for what it shares with most of the rest. Save your one call until that person is in at least half of the homes that are left. Call sooner, and you lose them."
+    </p>
+    <footer><button on.click={on.close()}>"Close"</button></footer>
+  </dialog.Dialog>
+}
