@@ -156,3 +156,12 @@ test "clicking about at random breaks nothing" {
   set_time_limit(2m)
   wake().run_random_steps(40)
 }
+
+test "the chimes are off until they're asked for, and a night can be played through with them" {
+  tab = wake()
+  expect tab.attribute("Chimes", "aria-pressed") == "false"
+  tab.click("Chimes")
+  reach_morning(tab, :avenue)
+  expect tab.attribute("Chimes", "aria-pressed") == "true"
+    and tab.is_visible(mornings.opening(:avenue))
+}

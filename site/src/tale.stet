@@ -1,5 +1,6 @@
 // The state of the tale, and everything that the player can do to it.
 import ./album
+import ./chimes
 import ./homes { Home, Reach }
 import ./morning { Morning, Pastime }
 import ./night { Night }
@@ -17,6 +18,7 @@ var chosen: Home? = none
 
 pub fn dare(reach: Reach) {
   if not @tonight.dare(reach) { return }
+  chimes.ring(@tonight.possible)
 
   // The button that was pressed is now disabled, and can't keep the focus.
   Window.focus("choices")
@@ -33,10 +35,12 @@ task bring_the_light {
   run while @tonight.settled() is not none
 
   await sleep(wait_for_light)
-  @today = Morning.after(@tonight)
+  dawn = Morning.after(@tonight) else panic("this task only runs once the night is settled")
+  @today = dawn
   @chosen = none
   turn_to("morning")
-  if @today is some(today) { album.keep(today.home) }
+  chimes.ring_in_morning(dawn.home)
+  album.keep(dawn.home)
 }
 
 pub fn spend(pastime: Pastime) {

@@ -2,12 +2,27 @@
 import icons { Icon }
 import widgets/dialog
 import widgets/tooltips
+import ./chimes
 import ./tale
 
 pub view Tools() {
   var shows_help = false
 
+  fn toggle_chimes() {
+    chimes.toggle()
+    chimes.ring(tale.tonight.possible)
+  }
+
   <div class="tools">
+    <button
+      class="ghost icon"
+      aria-label="Chimes"
+      data-tip="Chimes"
+      aria-pressed={chimes.is_on}
+      on.click={toggle_chimes()}
+    >
+      <Icon name={if chimes.is_on { icons.volume_2 } else { icons.volume_x }}/>
+    </button>
     <button
       class="ghost icon"
       aria-label="Start another night"
