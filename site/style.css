@@ -44,8 +44,8 @@ main.light .inked { filter: brightness(0.5) saturate(1.8) }
 
 .stage header { display: flex; align-items: start; padding: 1.5rem 2rem 0.5rem }
 .stage hgroup { flex: 1 }
-.tally { margin: 0.35rem 0.6rem 0; white-space: nowrap }
 .stage hgroup p, .tally { margin: 0.1rem 0 0; color: var(--faint); font-style: italic }
+.tally { margin: 0.35rem 0.8rem 0; white-space: nowrap }
 
 h1 { margin: 0; font-size: 1.7rem; font-weight: 400; letter-spacing: 0.01em }
 
@@ -68,7 +68,7 @@ h1 { margin: 0; font-size: 1.7rem; font-weight: 400; letter-spacing: 0.01em }
   scroll-behavior: smooth;
   scrollbar-width: thin;
   scrollbar-color: var(--rule) transparent;
-  mask-image: linear-gradient(transparent, #000 1.5rem, #000 calc(100% - 1.25rem), transparent);
+  mask-image: linear-gradient(transparent, #000 1.1rem, #000 calc(100% - 1rem), transparent);
 }
 
 #choices { outline: none }
@@ -107,6 +107,23 @@ h1 { margin: 0; font-size: 1.7rem; font-weight: 400; letter-spacing: 0.01em }
 .aside { margin: 0.7rem 0 0.4rem; color: var(--faint); font-size: 0.95rem; font-style: italic }
 
 @keyframes appear { from { opacity: 0 } }
+
+/* On a phone the stage goes above the tale, and everything still fits on one screen. */
+@media (max-width: 52rem) {
+  main { grid-template: minmax(0, 41fr) minmax(0, 59fr) / minmax(0, 1fr); min-height: 42rem }
+
+  h1 { font-size: 1.15rem }
+
+  .stage header { padding: 0.5rem 0.3rem 0 0.9rem }
+  .stage hgroup p { margin: 0; font-size: 0.82rem; line-height: 1.2 }
+  .tally { display: none }
+  .tale { padding: 0 0.9rem 0.6rem }
+  .aside { margin: 0.3rem 0; font-size: 0.85rem }
+  .passage { scroll-margin: 1rem }
+
+  #story { padding: 1.1rem 0 1rem; font-size: 0.97rem; line-height: 1.36 }
+  #choices { font-size: 0.87rem }
+}
 
 @media (prefers-reduced-motion: reduce) {
   main, main * { animation: none !important; transition: none !important; scroll-behavior: auto !important }

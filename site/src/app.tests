@@ -165,3 +165,17 @@ test "the chimes are off until they're asked for, and a night can be played thro
   expect tab.attribute("Chimes", "aria-pressed") == "true"
     and tab.is_visible(mornings.opening(:avenue))
 }
+
+test "on a phone, the plans, the latest answer and the choices are all on the screen" {
+  tab = wake()
+  tab.resize(390, 800)
+  tab.set_reduced_motion(true)
+  tab.click("Put a foot down")
+  tab.click("Count the stairs")
+  wait(2s)
+  (plans, answer) = (tab.bounding_box(css("canvas")), tab.bounding_box(css("#step-1 .sensation")))
+  choices = tab.bounding_box(css("#choices"))
+  expect 0.0 < plans.y and plans.y + plans.height < answer.y
+  expect answer.y + answer.height < choices.y and choices.y + choices.height <= 800.0
+  expect not tab.overflows_horizontally(css("html, button"))
+}

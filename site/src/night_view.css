@@ -3,7 +3,7 @@
 
 .senses, .names { display: grid; gap: 0.35rem }
 .senses { grid-template-columns: 1fr 1fr }
-.names { grid-template-columns: repeat(6, 1fr) }
+.names { grid-template-columns: repeat(6, 1fr); font-size: 0.93em }
 
 #recollection { padding-left: 0.9rem; border-left: 1px solid; font-size: 0.97rem; animation-duration: 0.4s }
 #recollection h2 { color: inherit }
@@ -11,3 +11,11 @@
 button { flex-direction: column; gap: 0; min-height: 2.9rem; padding: 0.15rem 0.1rem }
 button span, button small { line-height: 1.1 }
 button small { color: inherit; font-size: 0.82rem; font-style: italic }
+
+@media (max-width: 52rem) {
+  .farewell, #recollection { font-size: 0.88rem }
+  .senses, .names { gap: 0.2rem }
+
+  button { min-height: 2.25rem; padding-block: 0 }
+  button small { font-size: 0.72rem }
+}

@@ -1,2 +1,4 @@
 .tools { display: flex }
 .tools button { color: var(--faint) }
+
+p { color: inherit }

@@ -23,6 +23,9 @@ pub fn Camera.new(pose: Pose, frame: Area, canvas: Area) -> Camera {
 
 pub fn Camera.pixel(self, point: Point) -> Point { @origin + @pose.flatten(point) * @scale }
 
+// On a small screen, a name would hide the thing that it names.
+pub fn Camera.has_room_for_names(self) -> Bool { @scale > 26.0 }
+
 test "the frame is centered, and as large as the canvas's tighter side allows" {
   camera =
     Camera(Pose { pivot: Point(1, 1), degrees: 90 }, Area(-2, -2, 4, 4), Area(0, 0, 600, 400))

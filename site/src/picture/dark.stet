@@ -80,10 +80,11 @@ fn Chalk.draw(self, home: Home, marked: [Line]) {
     for grain in grains { @blow_away(grain.from) }
   }
 
-  @name_rooms(home)
+  if @camera.has_room_for_names() { @name_rooms(home) }
 }
 
 fn Chalk.stroke(self, lines: [Line]) {
+  fineness = (@camera.scale / 30.0).clamp(0.5, 1.0)
   for weight in Weight.all {
     @pen.begin_path()
     for line in lines {
@@ -96,12 +97,12 @@ fn Chalk.stroke(self, lines: [Line]) {
     // Six homes' furniture would be a thicket, so it only comes up as a plan brightens.
     shown = if weight == :furnishing { progress(@brightness, 0.3, 0.9) } else { @brightness }
     @pen.global_alpha = shown * weight.opacity
-    @pen.line_width = weight.pixels
+    @pen.line_width = weight.pixels * fineness
     @pen.stroke()
 
     // A wide, faint second stroke makes the line glow.
     @pen.global_alpha = shown * weight.opacity * 0.1
-    @pen.line_width = weight.pixels * 3.5
+    @pen.line_width = weight.pixels * fineness * 3.5
     @pen.stroke()
   }
 }

@@ -27,6 +27,7 @@ pub fn paint(brush: Brush, solid: Solid, actor: Actor, seconds: F64) {
 
 // Names are painted last, so that nothing hides them.
 pub fn paint_name(brush: Brush, solid: Solid, actor: Actor) {
+  if not brush.camera.has_room_for_names() { return }
   pen = brush.pen
   at = facing_the_eye(brush, solid).camera.pixel(Point(0, -actor.figure.height - 0.14))
   pen.global_alpha = actor.opacity * brush.camera.pose.rise
