@@ -49,7 +49,7 @@ pub table prose(sensation: Sensation) -> Str {
   :four_stairs      => "One, two, three, four, and your foot goes looking for a fifth and is jolted by level ground. Was that up or down? It is hardly a staircase at all, only enough to make one place into two."
   :three_paces      => "Hands out, like someone carrying a tray. One, two, three, and your knuckles meet the door. A small room, then. You have mostly been happy in small rooms."
   :five_paces       => "One, two, three, and no door. Four, and the dark is as wide as a field. At five the latch knocks against your wrist, and you hold on to it a while before you go back."
-  :pull_cord        => "Your hand goes up by itself, and a cord brushes the back of it, with something small tied on the end. It swings away. You wait with your fingers open, but it will not be caught until you know whose it is."
+  :pull_cord        => "Your hand goes up by itself, and a cord brushes the back of it, with a knot in the end. It swings away. You wait with your fingers open, but it will not be caught until you know whose it is."
   :matchbox         => "No switch, and no wire for one. Your fingers walk along a ledge and find a box of matches, soft at the corners. You shake it. There is one left."
   :wall_switch      => "Wallpaper, wallpaper, the edge of a taped-up drawing, and then a square of plastic: a switch, exactly where a sensible person would have put it."
   :quilt            => "Patchwork. You follow a seam with your thumb, from corduroy to shirting to the slippery bit that was somebody’s wedding. It is Mam’s quilt. But then it has followed you nearly everywhere."
@@ -60,7 +60,7 @@ pub table prose(sensation: Sensation) -> Str {
   :boards           => "Bare boards. One of them gives a little and says what it always says. You have known that note for years, though you could not say which years."
   :trains           => "Your own blood, at first. Then, a long way off, iron taking up the slack of iron: trains. Somebody is awake out there with a lamp, and knows just where they are."
   :water            => "Under the silence there is water, moving a little, saying the same small thing over. It might be a great deal of it far away, or a very little close by."
-  :bread            => "Yeast, and warmth. Somewhere below you there is bread on its way. Whoever they are, the people here believe in the morning."
+  :bread            => "Yeast, and warmth. Somewhere in the house there is bread on its way. Whoever they are, the people here believe in the morning."
   :tar              => "Tar, wet rope, a stove gone out. It is the smell of somewhere that has to be kept dry on purpose, and you breathe it down to the bottom."
 
   :silence(:mam)    => "“Mam?” It comes out in a much older voice than you meant. You listen for the bedsprings, and her feet on the landing. You listen for a good while longer than it would have taken."
