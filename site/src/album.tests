@@ -10,7 +10,7 @@ test "each morning that's found is counted once, and is still there after a relo
   expect tab.count(css(".tally, .found")) == 0
   for home in [Home.cottage, :boat, :cottage] {
     reach_morning(tab, home)
-    tab.click("Sleep, and wake another night")
+    tab.click("Start another night")
   }
 
   tab.reload()

@@ -118,14 +118,36 @@ test "each home has its own morning, with time for two things" {
   expect tab.is_disabled(mornings.invitation(home, :breakfast))
 }
 
-test "sleeping halfway through a morning starts a whole new night, even by a double click" {
+test "starting over halfway through a morning begins a whole new night" {
   tab = wake()
   tab.click("Remember Gasworks Terrace")
   reach_morning(tab, :cottage)
   tab.double_click("Make the coffee his way")
   expect tab.is_visible("There is time for one more.")
+  tab.click("Start another night")
+  expect_new_night(tab)
+}
+
+test "sleep is offered when the morning is over, and a double click on it calls nobody" {
+  tab = wake()
+  reach_morning(tab, :cottage)
+  tab.click("Make the coffee his way")
+  expect not tab.is_visible("Sleep, and wake another night")
+  tab.click("Take Bosun down to the sea")
   tab.point_at("Sleep, and wake another night", 30, 20)
   tab.double_click("Sleep, and wake another night")
+  expect_new_night(tab)
+}
+
+test "a home that was held and lost isn't still held on the next night" {
+  tab = wake()
+  tab.click("Remember The narrowboat")
+  tab.click("Breathe in")
+  tab.click("Start another night")
+  expect_new_night(tab)
+}
+
+fn expect_new_night(tab: BrowserTab) {
   wait(10s)
   expect standing(tab).size == 6 and tab.count(css("#choices button:enabled")) == 14
   expect tab.count(css(".sensation, .morning, #recollection")) == 0

@@ -11,5 +11,5 @@
 
 button { min-height: 2.6rem; padding: 0.15rem 0.5rem }
 
-:global(#choices) .sleep { border-color: transparent; color: var(--faint); font-style: italic }
-:global(#choices) button.sleep.due:enabled { background: #23243a; color: #f3ecdd }
+.sleep:disabled { visibility: hidden }
+:global(#choices) button.sleep:enabled { background: #23243a; color: #f3ecdd; font-style: italic }

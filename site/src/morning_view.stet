@@ -35,7 +35,8 @@ pub view Pastimes(today: Morning) {
         {mornings.invitation(today.home, pastime)}
       </button>
     }
-    <button class="sleep" class.due={today.is_over()} on.click={tale.sleep_again()}>
+    // This is where the names were, so it waits, or a stray click could throw the morning away.
+    <button class="sleep" disabled={not today.is_over()} on.click={tale.sleep_again()}>
       "Sleep, and wake another night"
     </button>
   </div>

@@ -69,7 +69,7 @@ test "the morning at Shingle End has a beach and a sea, and the next night is da
   expect is_close(color_on(tab, way_to(:cottage), :cottage, Point(8, 6.4)), 228, 211, 175)
   expect is_close(color_on(tab, way_to(:cottage), :cottage, Point(11, 3, z: -0.1)), 135, 183, 215)
 
-  tab.click("Sleep, and wake another night")
+  tab.click("Start another night")
   wait(1s)
   expect is_close(color_on(tab, [], :terrace, Point(8, 2)), 242, 145, 126)
 }

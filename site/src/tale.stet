@@ -52,6 +52,7 @@ pub fn spend(pastime: Pastime) {
 pub fn sleep_again() {
   @tonight = Night()
   @today = none
+  @chosen = none
   @nights_slept += 1
   Window.focus("choices")
   turn_to("waking")
