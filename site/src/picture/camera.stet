@@ -26,6 +26,11 @@ pub fn Camera.pixel(self, point: Point) -> Point { @origin + @pose.flatten(point
 // On a small screen, a name would hide the thing that it names.
 pub fn Camera.has_room_for_names(self) -> Bool { @scale > 26.0 }
 
+// The size is a whole number, since a browser is slow to draw text at a size that it hasn't seen.
+pub fn Camera.font(self) -> Text {
+  "italic {(@scale * 0.28).to_int_clamped(11, 17)}px Georgia, serif"
+}
+
 test "the frame is centered, and as large as the canvas's tighter side allows" {
   camera =
     Camera(Pose { pivot: Point(1, 1), degrees: 90 }, Area(-2, -2, 4, 4), Area(0, 0, 600, 400))

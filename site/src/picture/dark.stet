@@ -100,7 +100,8 @@ fn Chalk.stroke(self, lines: [Line]) {
     @pen.line_width = weight.pixels * fineness
     @pen.stroke()
 
-    // A wide, faint second stroke makes the line glow.
+    // A wide, faint second stroke makes a bold line glow.
+    if weight is not :wall | :touch { continue }
     @pen.global_alpha = shown * weight.opacity * 0.1
     @pen.line_width = weight.pixels * fineness * 3.5
     @pen.stroke()
@@ -108,10 +109,12 @@ fn Chalk.stroke(self, lines: [Line]) {
 }
 
 fn Chalk.name_rooms(self, home: Home) {
-  @pen.font = "italic {(@camera.scale * 0.3).clamp(11.0, 16.0)}px Georgia, serif"
+  shown = progress(@brightness, 0.68, 1.0) * (1.0 - progress(@erased, 0.0, 0.4))
+  if shown == 0.0 { return }
+  @pen.font = @camera.font()
   @pen.text_align = :center
   @pen.text_baseline = :middle
-  @pen.global_alpha = progress(@brightness, 0.68, 1.0) * (1.0 - progress(@erased, 0.0, 0.4))
+  @pen.global_alpha = shown
   for room in plan_of(home).rooms {
     at = @camera.pixel(room.area.rows(0.7, 1).center())
     @pen.fill_text(room.name, at.x, at.y)

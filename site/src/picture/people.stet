@@ -31,7 +31,7 @@ pub fn paint_name(brush: Brush, solid: Solid, actor: Actor) {
   pen = brush.pen
   at = facing_the_eye(brush, solid).camera.pixel(Point(0, -actor.figure.height - 0.14))
   pen.global_alpha = actor.opacity * brush.camera.pose.rise
-  pen.font = "italic {(brush.camera.scale * 0.27).clamp(10.0, 17.0)}px Georgia, serif"
+  pen.font = brush.camera.font()
   pen.text_align = :center
   pen.line_width = 3.5
   pen.stroke_style = lit(0xfffaea, opacity: 0.85)
