@@ -1,5 +1,5 @@
 import test_tabs { BrowserTab, TestColor, css, open_blank_tab, wait }
-import ./app { reach_morning }
+import ./app { reach_morning, wake }
 import ./homes { Home, Reach }
 import ./morning { Morning, way_to }
 import ./night { night_after }
@@ -84,4 +84,22 @@ test "the player's figure, in red, goes to where the morning is being spent" {
   wait(1s)
   expect is_close(color_on(tab, way_to(:cottage), :cottage, by_the_sea), 214, 56, 43)
   expect not is_close(color_on(tab, way_to(:cottage), :cottage, by_the_bed), 214, 56, 43)
+}
+
+test "counting the stairs leaves a footfall on the last of them" {
+  tab = open_still_tab()
+  last_tread = Point(8, 4.9)
+  expect color_on(tab, [], :cottage, last_tread).a == 0
+  tab.click("Count the stairs")
+  wait(1s)
+  expect is_close(color_on(tab, [:sense(:stairs)], :cottage, last_tread), 127, 184, 245)
+}
+
+test "with motion, the model takes a few seconds to reach where the still one stands" {
+  tab = wake()
+  reach_morning(tab, :cottage)
+  sea = Point(11, 3, z: -0.1)
+  expect not is_close(color_on(tab, way_to(:cottage), :cottage, sea), 135, 183, 215)
+  wait(12s)
+  expect is_close(color_on(tab, way_to(:cottage), :cottage, sea), 135, 183, 215)
 }

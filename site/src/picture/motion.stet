@@ -79,7 +79,7 @@ pub fn Motion.erased(self, night: Night, home: Home) -> F64 {
 pub fn Motion.light(self) -> F64 { eased(@since_light, 0.0, 1.6) }
 
 // In the dark, each plan sways a little round the sleeper, at a pace of its own. In the light it
-// turns a corner to the eye, by the shorter way, and only then stands up.
+// turns a corner to the eye, and only then stands up.
 pub fn Motion.pose(self, home: Home) -> Pose {
   plan = plan_of(home)
   sway = 2.0 * (@seconds * (0.2 + 0.03 * F64(Int(home)))).sin_full_range()
