@@ -8,7 +8,16 @@ pub type Pastime = lingering | breakfast | outdoors
 const pastimes_in_a_morning = 2
 
 pub type Morning { pub readonly home: Home, pub readonly spent: List<Pastime> }
-  claim @spent.size <= pastimes_in_a_morning
+  // There's time for two pastimes, and none comes twice.
+  claim @spent.size <= 2
+  claim every later in 0..@spent.size {
+    every earlier in 0..later { @spent[earlier] != @spent[later] }
+  }
+  // A morning stays in its home, and what's been done in it stays done.
+  claim every method { @home == old @home }
+  claim every method {
+    @spent.size >= old @spent.size and @spent[..old @spent.size] == old @spent
+  }
 
 // This is the only way to make a morning, so the light can't come on while the question is open.
 pub fn Morning.after(night: Night) -> Morning? {
@@ -25,12 +34,24 @@ pub fn Morning.after(night: Night) -> Morning? {
   Morning { home: try night.settled(), spent: [] }
 }
 
-pub fn Morning.is_over(self) -> Bool { @spent.size == pastimes_in_a_morning }
+pub fn Morning.is_over(self) -> Bool {
+  claim result == (@spent.size == 2)
+
+  @spent.size == pastimes_in_a_morning
+}
 
 pub fn Morning.has_time_for(self, pastime: Pastime) -> Bool {
+  claim result == (@spent.size < 2 and every done in @spent { done != pastime })
+
   not @is_over() and not @spent.has(pastime)
 }
 
 pub fn Morning.spend(edit self, pastime: Pastime) {
+  claim if old @has_time_for(pastime) {
+    @spent == old @spent + [pastime]
+  } else {
+    identical(self, old self)
+  }
+
   if @has_time_for(pastime) { @spent.push(pastime) }
 }
