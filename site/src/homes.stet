@@ -95,6 +95,11 @@ claim every one: Home {
   }
 }
 
+// A sensation answers only one reach, so the stairs can't be answered with a smell.
+pub proof fn answers_one_reach(home: Home, reach: Reach, other_home: Home, other_reach: Reach) {
+  claim if home.answer(reach) == other_home.answer(other_reach) { reach == other_reach }
+}
+
 test "a name is answered in just the homes that are said to have them" (home: Home, name: Name) {
   expect (home.answer(:call(name)) == :voice(name)) == home.company.contains(name.spoken)
 }

@@ -13,12 +13,23 @@ pub type Night { pub readonly possible: List<Home>, pub readonly steps: List<Ste
   claim every home in @possible {
     every step in @steps { home.answer(step.reach) == step.sensation }
   }
+  // A home is gone only if one of the sensations disagrees with it.
+  claim every home: Home {
+    @possible.has(home) or any step in @steps { home.answer(step.reach) != step.sensation }
+  }
+  // The farewells and the crumbling plans go by `erased`, which has each lost home in just one
+  // step, and no home that's still possible.
+  claim every home: Home {
+    @steps.count(step => step.erased.has(home)) == if @possible.has(home) { 0 } else { 1 }
+  }
   // No home is listed twice, so the size of the list is the number of homes.
   claim every later in 0..@possible.size {
     every earlier in 0..later { @possible[earlier].age < @possible[later].age }
   }
   // A night is over within five reaches.
   claim @steps.size + @possible.size <= 6
+  // Only one name is called.
+  claim @steps.count(step => step.reach is :call(_)) <= 1
 
 pub fn Night.new() -> Night {
   claim result.steps.is_empty() and every home: Home { result.possible.has(home) }
@@ -38,6 +49,8 @@ pub fn Night.has_called(self) -> Bool { @steps.any(step => step.reach is :call(_
 
 // How many of the homes still possible would answer this reach as that home does.
 pub fn Night.agreeing_with(self, home: Home, reach: Reach) -> Int {
+  claim result == preserved(@possible, reach, home.answer(reach))
+
   @possible.count(other => other.answer(reach) == home.answer(reach))
 }
 
@@ -141,6 +154,28 @@ proof fn is_voice_or_silence(possible: [Home], name: Name) {
   claim voices + preserved(possible, :call(name), :silence(name)) == possible.size
 
   if not possible.is_empty() { is_voice_or_silence(possible[..possible.size - 1], name) }
+}
+
+// A hint's count never misleads. If its home is kept, it's the number of homes that are left. The
+// home is lost only to an answer that at least as many share.
+pub proof fn is_hint_borne_out(night: Night, home: Home, reach: Reach) {
+  require night.possible.has(home) and night.refusal(reach) is none
+
+  spec hinted = night.agreeing_with(home, reach)
+  spec left = after_daring(night, reach).possible
+  claim if left.has(home) { hinted == left.size } else { 1 <= hinted <= left.size }
+
+  answer = choose_answer(night.possible, reach)
+  prove left == night.possible.filter(other => other.answer(reach) == answer)
+  prove left.size == preserved(night.possible, reach, answer)
+  prove left.has(home) == (home.answer(reach) == answer)
+  prove hinted == preserved(night.possible, reach, home.answer(reach))
+}
+
+spec fn after_daring(night: Night, reach: Reach) -> Night {
+  var later = night
+  _ = later.dare(reach)
+  later
 }
 
 // Nobody is left in the dark with nothing to try, and nothing can be tried once the light is on.
