@@ -1,11 +1,16 @@
 import ./album
+import ./bookmark
 import ./homes_view { Homes }
-import ./morning_view { MorningSoFar, Pastimes }
+import ./morning_view { MorningSoFar, Pastimes, SleepButton }
 import ./night_view { NightSoFar, Reaches }
 import ./picture_view { Picture }
 import ./tale
 import ./telling
-import ./tools_view { Tools }
+import ./tools_view { StartOverButton, Tools }
+
+// An eliminated home can only come back with a new night, and only these two buttons start one.
+claim never uses bookmark.start_over except [tale.sleep_again]
+claim never uses tale.sleep_again except [StartOverButton, SleepButton]
 
 live whereabouts = match tale.today {
   some(today) => "{today.home.title}. You are {today.home.age}, with {today.home.company}."

@@ -36,8 +36,12 @@ pub view Pastimes(today: Morning) {
       </button>
     }
     // This is where the names were, so it waits, or a stray click could throw the morning away.
-    <button class="sleep" disabled={not today.is_over()} on.click={tale.sleep_again()}>
-      "Sleep, and wake another night"
-    </button>
+    <SleepButton is_offered={today.is_over()}/>
   </div>
+}
+
+pub view SleepButton(is_offered: Bool) {
+  <button class="sleep" disabled={not is_offered} on.click={tale.sleep_again()}>
+    "Sleep, and wake another night"
+  </button>
 }

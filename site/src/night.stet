@@ -172,7 +172,7 @@ pub proof fn is_hint_borne_out(night: Night, home: Home, reach: Reach) {
   prove hinted == preserved(night.possible, reach, home.answer(reach))
 }
 
-spec fn after_daring(night: Night, reach: Reach) -> Night {
+pub spec fn after_daring(night: Night, reach: Reach) -> Night {
   var later = night
   _ = later.dare(reach)
   later

@@ -1,15 +1,15 @@
 // The state of the tale, and everything that the player can do to it.
 import ./album
+import ./bookmark
 import ./chimes
 import ./homes { Home, Reach }
-import ./morning { Morning, Pastime }
-import ./night { Night }
+import ./morning { Pastime }
 
 // This leaves time to read the last answer, and to watch the last plan go.
 const wait_for_light = 6s
 
-pub var tonight = Night()
-pub var today: Morning? = none
+pub live tonight = bookmark.so_far.tonight
+pub live today = bookmark.so_far.today
 pub var nights_slept = 0
 
 // The home that the player is holding in mind. It has no say in the tale's answers.
@@ -17,7 +17,7 @@ pub live held = if @chosen is some(home) and @tonight.possible.has(home) { @chos
 var chosen: Home? = none
 
 pub fn dare(reach: Reach) {
-  if not @tonight.dare(reach) { return }
+  if not bookmark.dare(reach) { return }
   chimes.ring(@tonight.possible)
 
   // The button that was pressed is now disabled, and can't keep the focus.
@@ -35,8 +35,8 @@ task bring_the_light {
   run while @tonight.settled() is not none
 
   await sleep(wait_for_light)
-  dawn = Morning.after(@tonight) else panic("this task only runs once the night is settled")
-  @today = dawn
+  bookmark.turn_on_light()
+  dawn = @today else panic("this task only runs once the night is settled")
   @chosen = none
   turn_to("morning")
   chimes.ring_in_morning(dawn.home)
@@ -44,14 +44,13 @@ task bring_the_light {
 }
 
 pub fn spend(pastime: Pastime) {
-  if edit @today is some(today) { today.spend(pastime) }
+  bookmark.spend(pastime)
   Window.focus("choices")
   turn_to("pastime-{pastime.name}")
 }
 
 pub fn sleep_again() {
-  @tonight = Night()
-  @today = none
+  bookmark.start_over()
   @chosen = none
   @nights_slept += 1
   Window.focus("choices")

@@ -23,15 +23,7 @@ pub view Tools() {
     >
       <Icon name={if chimes.is_on { icons.volume_2 } else { icons.volume_x }}/>
     </button>
-    <button
-      class="ghost icon"
-      aria-label="Start another night"
-      data-tip="Start another night"
-      disabled={tale.tonight.steps.is_empty()}
-      on.click={tale.sleep_again()}
-    >
-      <Icon name={icons.rotate_ccw}/>
-    </button>
+    <StartOverButton/>
     <button
       class="ghost icon"
       aria-label="How the dark answers"
@@ -43,6 +35,18 @@ pub view Tools() {
   </div>
   <tooltips.Tooltips/>
   if @shows_help { <Help on.close={@shows_help = false}/> }
+}
+
+pub view StartOverButton() {
+  <button
+    class="ghost icon"
+    aria-label="Start another night"
+    data-tip="Start another night"
+    disabled={tale.tonight.steps.is_empty()}
+    on.click={tale.sleep_again()}
+  >
+    <Icon name={icons.rotate_ccw}/>
+  </button>
 }
 
 view Help(on.close) {

@@ -1,0 +1,52 @@
+// The rules that join a night to its morning.
+import ./homes { Reach }
+import ./morning { Morning, Pastime }
+import ./night { Night }
+
+// One night, and its morning once the light has come on.
+pub type Story { pub readonly tonight: Night, pub readonly today: Morning? }
+  // The light is only ever on in the one home that's left.
+  claim if @today is some(today) { @tonight.possible == [today.home] }
+  // Whatever is done to a story, an eliminated home never returns, and no answer is taken back.
+  claim every method {
+    every home in @tonight.possible { (old @tonight).possible.has(home) }
+  }
+  claim every method {
+    @tonight.steps.size >= old @tonight.steps.size
+      and @tonight.steps[..old @tonight.steps.size] == old @tonight.steps
+  }
+  // Only a reach changes the night, and once the light is on, only a pastime changes the morning.
+  claim every method except [dare] { identical(@tonight, old @tonight) }
+  claim every method except [spend] {
+    if old @today is not none { identical(@today, old @today) }
+  }
+
+pub fn Story.new() -> Story {
+  claim result.tonight.steps.is_empty() and result.today is none
+
+  Story { tonight: Night(), today: none }
+}
+
+// Returns false, and changes nothing, if the reach is refused.
+pub fn Story.dare(edit self, reach: Reach) -> Bool {
+  claim result == (old @tonight.refusal(reach) is none)
+  claim identical(@tonight, night.after_daring(old @tonight, reach))
+
+  @tonight.dare(reach)
+}
+
+pub fn Story.turn_on_light(edit self) {
+  claim (@today is not none) == (@tonight.possible.size == 1)
+
+  if @today is none { @today = Morning.after(@tonight) }
+}
+
+pub fn Story.spend(edit self, pastime: Pastime) {
+  claim (@today is none) == (old @today is none)
+  claim if old @today is some(before) and @today is some(after) {
+    after.spent
+      == if before.has_time_for(pastime) { before.spent + [pastime] } else { before.spent }
+  }
+
+  if edit @today is some(today) { today.spend(pastime) }
+}
