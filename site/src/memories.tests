@@ -1,0 +1,18 @@
+import ./reading { mentions }
+
+// Homes that give the same answer remember it differently. These are in the order of the senses.
+table keepsakes(home: Home) -> List<Text> {
+  :terrace => ["learned to count", "giant", "cotton reel", "was new", "Col", "dressed in bed", "coal", "range"]
+  :bakery  => ["shoes in hand", "Bernie", "stocking", "too proud", "narrow", "flour", "London", "you owned"]
+  :boat    => ["stern", "sideways", "oil lamp", "posted", "hull", "laid", "your ear", "never got"]
+  :avenue  => ["something left", "cough", "mortgage", "tent", "diagonal", "sanding", "fish tank", "getting good"]
+  :cottage => ["beach", "nothing to trip on", "holed stone", "whole quilt", "Bosun", "sand", "stones", "gales"]
+  :annex   => ["rail", "stick", "white cord", "mending", "single", "rugs", "Kit", "machine"]
+}
+
+test "each memory is its own home's, and no other's" {
+  (home, sense) = (each(Home.all), each(Sense.all))
+  keepsake = keepsakes(home)[Int(sense)]
+  expect Home.all.filter(other => mentions(memory(other, sense), keepsake)) == [home]
+  expect mentions(recollection(home), keepsake)
+}
