@@ -1,0 +1,71 @@
+import ./reading { mentions, people_in }
+
+// What a reader should find in each morning. It's written by hand, and not taken from the prose's
+// tables, so that a swap there shows.
+data Landmarks { age: Str, people: Str, light: Str, ending: Str }
+
+table landmarks(home: Home) -> Landmarks {
+  :terrace => Landmarks { age: "seven", people: "Mam", light: "cotton reel and pull", ending: "works hooter" }
+  :bakery  => Landmarks { age: "twenty", people: "Bernie", light: "stocking and pull", ending: "both late" }
+  :boat    => Landmarks { age: "twenty-nine", people: "Anselm", light: "last match", ending: "Another boat" }
+  :avenue  => Landmarks { age: "forty-three", people: "Josie", light: "Click", ending: "gate bangs" }
+  :cottage => Landmarks { age: "sixty-six", people: "Bosun", light: "holed stone and pull", ending: "tide turns" }
+  :annex   => Landmarks { age: "eighty-four", people: "Kit", light: "white cord", ending: "says Josie" }
+}
+
+// A few words of a pastime's invitation, and then of its passage.
+table doings(home: Home, pastime: Pastime) -> (Str, Str) {
+  :terrace | :lingering => ("frost with Col", "Col warms a penny")
+  :terrace | :breakfast => ("down and have your hair done", "plaits")
+  :terrace | :outdoors  => ("pegs", "pass the pegs")
+  :bakery  | :lingering => ("Bernie about last night", "She tells it")
+  :bakery  | :breakfast => ("burnt rolls", "two rolls")
+  :bakery  | :outdoors  => ("milk float", "off after the milk float")
+  :boat    | :lingering => ("light on the ceiling", "a net above the bed")
+  :boat    | :breakfast => ("him make the coffee", "He grinds the beans")
+  :boat    | :outdoors  => ("stern", "untie two ropes")
+  :avenue  | :lingering => ("Roman", "wreath of bay leaves")
+  :avenue  | :breakfast => ("Anselm’s loaf", "give Josie the heel")
+  :avenue  | :outdoors  => ("bicycle", "to the shed")
+  :cottage | :lingering => ("Anselm’s drawer", "keep and not keep")
+  :cottage | :breakfast => ("coffee his way", "It was salt")
+  :cottage | :outdoors  => ("Bosun down to the sea", "astonished by the sea")
+  :annex   | :lingering => ("Kit the quilt", "Kit points")
+  :annex   | :breakfast => ("up and have your hair done", "with the comb")
+  :annex   | :outdoors  => ("frogspawn", "tadpole")
+}
+
+test "the light comes on by that home's own switch, at its age, and with its people" {
+  home = each(Home.all)
+  (told, due) = (opening(home), landmarks(home))
+  expect Home.all.filter(other => mentions(told, landmarks(other).light)) == [home]
+  expect told.contains("You are {due.age}.") or told.contains("You are {due.age},")
+  expect people_in(told).join(" and ") == due.people
+}
+
+test "each pastime's passage is the one that it was invited to, in that home" {
+  (home, pastime) = (each(Home.all), each(Pastime.all))
+  (invited, done) = doings(home, pastime)
+  for other_home in Home.all {
+    for other in Pastime.all {
+      is_same = other_home == home and other == pastime
+      expect mentions(invitation(other_home, other), invited) == is_same
+      expect mentions(passage(other_home, other), done) == is_same
+    }
+  }
+}
+
+test "each morning has its own ending" {
+  home = each(Home.all)
+  expect Home.all.filter(other => mentions(closing(home), landmarks(other).ending)) == [home]
+}
+
+test "nobody is in a morning who didn't live in that home" {
+  home = each(Home.all)
+  pastimes = Pastime.all.map(pastime => "{invitation(home, pastime)} {passage(home, pastime)}")
+  whole = "{opening(home)} {pastimes.join(" ")} {closing(home)}"
+
+  // These two are named only for what they left behind.
+  present = whole.replace("Anselm’s drawer", "").replace("Col’s pyjamas", "")
+  expect people_in(present).join(" and ") == home.company
+}
