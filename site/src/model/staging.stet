@@ -42,8 +42,8 @@ const cottage_door = [(3.6, 2.8), (3.6, 3.7)]
 
 // With no pastime, this is the scene as the light comes on.
 pub table scene(home: Home, pastime: Pastime?) -> Scene {
-  :terrace | none             => Scene([], [(1.3, 2.5), (5.4, 2.0)])
-  :terrace | some(:lingering) => Scene([(2.0, 0.7)], [(2.8, 0.55), (5.4, 2.0)])
+  :terrace | none             => Scene([], [(5.4, 2.0), (1.3, 2.5)])
+  :terrace | some(:lingering) => Scene([(2.0, 0.7)], [(5.4, 2.0), (2.8, 0.55)])
   :terrace | some(:breakfast) => Scene(terrace_stairs, [(7.5, 2.3), (5.6, 3.4)])
   :terrace | some(:outdoors)  => Scene(terrace_stairs + [(7.3, 3.9), (3.8, 3.9), (3.4, 5.2)], [(1.9, 5.1), (5.6, 3.4)])
   :bakery  | none             => Scene([], [(1.35, 1.0)])

@@ -29,3 +29,47 @@ test "whatever the morning is spent on, nobody goes through a wall, the furnitur
   goal = scene(today.home, today.spent.last()).route.last() else panic("every pastime has a route")
   expect figures(today, walked)[0].area.has(goal)
 }
+
+// Where the prose has the player in each scene, and who is in the room.
+table gathering(home: Home, pastime: Pastime?) -> Str {
+  :terrace | none or some(:lingering) => "back bedroom: you, Col"
+  :terrace | some(:breakfast)         => "kitchen: you, Mam, Col"
+  :terrace | some(:outdoors)          => "yard: you, Mam"
+  :bakery  | none or some(:lingering) => "attic: you, Bernie"
+  :bakery  | some(:breakfast)         => "bakehouse: you, Bernie"
+  :bakery  | some(:outdoors)          => "street: you, Bernie"
+  :boat    | none or some(:lingering) => "cabin: you, Anselm"
+  :boat    | some(:breakfast)         => "galley: you, Anselm"
+  :boat    | some(:outdoors)          => "stern: you, Anselm"
+  :avenue  | none                     => "our room: you, Anselm"
+  :avenue  | some(:lingering)         => "Josie’s: you, Josie"
+  :avenue  | some(:breakfast)         => "kitchen: you, Anselm, Josie"
+  :avenue  | some(:outdoors)          => "lawn: you, Anselm, Josie"
+  :cottage | none or some(:lingering) => "bedroom: you, Bosun"
+  :cottage | some(:breakfast)         => "kitchen: you, Bosun"
+  :cottage | some(:outdoors)          => "outside: you, Bosun"
+  :annex   | none                     => "your room: you"
+  :annex   | some(:lingering)         => "your room: you, Kit"
+  :annex   | some(:breakfast)         => "Josie’s kitchen: you, Josie, Kit"
+  :annex   | some(:outdoors)          => "garden: you, Kit"
+}
+
+fn room_of(home: Home, figure: Solid) -> Text {
+  plan_of(home).rooms.first_where(room => room.area.has(figure.area.center()))?.name else "outside"
+}
+
+test "in each scene, the player is in the room and with the people that the prose says" {
+  var today = morning_in(each(Home.all))
+  for _ in 0..each(0..=2) { today.spend(each(Pastime.all)) }
+
+  standing = figures(today, F64(today.spent.size))
+  room = room_of(today.home, standing[0])
+  var names = List<Text>()
+  for figure in standing {
+    if figure.shape is :actor(actor) and room_of(today.home, figure) == room {
+      names.push(actor.figure.name)
+    }
+  }
+
+  expect "{room}: {names.join(", ")}" == gathering(today.home, today.spent.last())
+}
