@@ -1,6 +1,7 @@
 import test_tabs { BrowserTab, TestColor, css, open_blank_tab, wait }
 import ./app { reach_morning, wake }
 import ./homes { Home, Reach }
+import ./model/solid { Color }
 import ./morning { Morning, way_to }
 import ./night { night_after }
 import ./picture/camera { Camera }
@@ -102,4 +103,72 @@ test "with motion, the model takes a few seconds to reach where the still one st
   expect not is_close(color_on(tab, way_to(:cottage), :cottage, sea), 135, 183, 215)
   wait(12s)
   expect is_close(color_on(tab, way_to(:cottage), :cottage, sea), 135, 183, 215)
+}
+
+// What can be seen as the light comes on, where it is, and its color in the sun.
+fn sights(home: Home) -> List<(Str, Point, Color)> {
+  match home {
+    :terrace => [
+      ("you", Point(1.9, 1.2, z: 2.45), 0xd6382b),
+      ("Mam", Point(5.4, 2, z: 0.9), 0x4f7f8c),
+      ("Col", Point(1.3, 2.5, z: 2.37), 0x5f86c0),
+      ("the wallpaper", Point(0.08, 2, z: 3.65), 0xdabca0),
+      ("the quilt", Point(1.6, 1.8, z: 2.32), 0xb8513f),
+      ("the street", Point(7, 6, z: -0.05), 0xafa9a3),
+    ]
+    :bakery => [
+      ("you", Point(3.9, 1.3, z: 2.8), 0xd6382b),
+      ("Bernie", Point(1.35, 1, z: 2.9), 0x2f9c8a),
+      ("the wall", Point(0.08, 1.5, z: 3.65), 0xe6d199),
+      ("the overcoat", Point(4.85, 1.1, z: 2.43), 0x72756c),
+      ("the street", Point(7, 0.5, z: -0.05), 0xa8a5a6),
+    ]
+    :boat => [
+      ("you", Point(7.2, 1.8, z: 0.85), 0xd6382b),
+      ("Anselm", Point(6.1, 1, z: 1.3), 0x35558a),
+      ("the cabin wall", Point(8.5, 0.08, z: 1.6), 0xbc9971),
+      ("the quilt", Point(8.6, 0.5, z: 0.4), 0xb8513f),
+      ("the towpath", Point(11, -1.2, z: -0.2), 0xaac382),
+    ]
+    :avenue => [
+      ("you", Point(1.5, 2.1, z: 2.8), 0xd6382b),
+      ("Anselm", Point(2.6, 1.3, z: 3.05), 0x35558a),
+      ("Josie", Point(1.9, 4.8, z: 2.5), 0xffffff),
+      ("the wall", Point(0.08, 2.5, z: 3.65), 0xc2cd9c),
+      ("the quilt", Point(2.1, 1.55, z: 2.32), 0xb8513f),
+      ("the verge", Point(3, 7, z: -0.05), 0x9eba7b),
+    ]
+    :cottage => [
+      ("you", Point(2, 0.7, z: 2.8), 0xd6382b),
+      ("Bosun", Point(2.4, 2, z: 2.33), 0x8a552b),
+      ("the wall", Point(0.08, 1.5, z: 3.65), 0xeae6e0),
+      ("the quilt", Point(0.6, 2.1, z: 2.32), 0xa14a41),
+      ("the beach", Point(8, 6.4, z: -0.05), 0xe4d3af),
+    ]
+    :annex => [
+      ("you", Point(3, 4.8, z: 0.85), 0xd6382b),
+      ("Josie", Point(1.2, 1.1, z: 1.55), 0x3f8a6c),
+      ("Kit", Point(0.9, 5.6, z: 0.5), 0xf2b928),
+      ("the wall", Point(0.08, 4, z: 1.7), 0xd7c9e0),
+      ("the quilt", Point(4.35, 4.8, z: 0.37), 0xb8513f),
+      ("the pond", Point(6.7, 3.4, z: 0.06), 0x8ec3d3),
+    ]
+  }
+}
+
+fn looks_like(color: TestColor, due: Color) -> Bool {
+  is_close(color, due >> 16, (due >> 8) & 255, due & 255)
+}
+
+test "each morning is painted with its own people, walls, covers and ground" {
+  set_time_limit(4m)
+  home = each(Home.all)
+  tab = open_still_tab()
+  tab.set_frame_rate(1)
+  reach_morning(tab, home)
+  wait(1s)
+  unseen = sights(home)
+    .filter(((_, at, due)) => not looks_like(color_on(tab, way_to(home), home, at), due))
+  expect unseen == []
+  expect tab.name_of(css("canvas")).starts_with("{home.title} in the morning sun")
 }
