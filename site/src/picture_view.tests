@@ -3,9 +3,11 @@ import ./app { reach_morning, wake }
 import ./homes { Home, Reach }
 import ./model/solid { Color }
 import ./morning { Morning, way_to }
-import ./night { night_after }
+import ./night { Night, night_after }
 import ./picture/camera { Camera }
 import ./plans/geometry { Point }
+import ./plans/survey { plan_of }
+import ./telling
 
 with test_tabs
 
@@ -18,13 +20,22 @@ fn open_still_tab() -> BrowserTab {
   tab
 }
 
+fn canvas_of(tab: BrowserTab) -> Area {
+  box = tab.bounding_box(css("canvas"))
+  Area(0, 0, box.width, box.height)
+}
+
+fn still_camera(canvas: Area, cue: Cue, home: Home) -> Camera {
+  var still = Motion()
+  still.skip_ahead(cue)
+  Camera(still.pose(home), still.frame, canvas)
+}
+
 // The color that's painted at a point of a home's plan, once these reaches have played out.
 fn color_on(tab: BrowserTab, reaches: [Reach], home: Home, point: Point) -> TestColor {
-  var still = Motion()
   tonight = night_after(reaches)
-  still.skip_ahead(Cue { night: tonight, today: Morning.after(tonight) })
-  box = tab.bounding_box(css("canvas"))
-  at = Camera(still.pose(home), still.frame, Area(0, 0, box.width, box.height)).pixel(point)
+  shown = Cue { night: tonight, today: Morning.after(tonight) }
+  at = still_camera(canvas_of(tab), shown, home).pixel(point)
   tab.color_at(css("canvas"), at.x, at.y)
 }
 
@@ -51,6 +62,36 @@ test "a plan that's ruled out is erased, and the others stay" {
   expect is_close(color_on(tab, [:sense(:stairs)], :terrace, Point(8, 2)), 242, 145, 126)
   expect tab.name_of(css("canvas"))
     .ends_with(": Gasworks Terrace, Over the bakery, Larch Avenue, Shingle End")
+}
+
+// The opacity at the middle of each of a plan's walls, for those that are in view.
+fn wall_opacities(tab: BrowserTab, tonight: Night, home: Home) -> List<Int> {
+  (drawn, canvas) = (plan_of(home), canvas_of(tab))
+  lens = still_camera(canvas, Cue { night: tonight }, home)
+  drawn.rooms
+    .flat_map(room => drawn.walls(room))
+    .map(wall => lens.pixel(wall.center()))
+    .filter(at => canvas.grown(-1).has(at))
+    .map(at => tab.color_at(css("canvas"), at.x, at.y).a)
+}
+
+// Between them, these two nights erase all six plans.
+test "after every reach, the plans that are painted are just those of the homes that are left" {
+  set_time_limit(4m)
+  goal = each(Home.terrace, Home.annex)
+  tab = open_still_tab()
+  tab.set_frame_rate(1)
+  var tonight = Night()
+  for reach in way_to(goal) {
+    expect tonight.dare(reach)
+    tab.click(telling.label(reach))
+    tab.click("Remember {goal.title}")  // This holds it and lets it go, by turns.
+    wait(1s)
+
+    // Other plans cross an erased one here and there, so it's known by having gaps in its walls.
+    painted = Home.all.filter(home => not wall_opacities(tab, tonight, home).has(0))
+    expect painted == tonight.possible
+  }
 }
 
 test "the plan that's held in mind brightens, and the others dim" {
