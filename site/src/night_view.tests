@@ -1,0 +1,102 @@
+import test_tabs { BrowserTab, css, role }
+import ./app { wake }
+import ./homes { all_reaches }
+import ./night { Night, all_nights }
+
+// Each button, and what it finds in each home from the earliest to the last. It's written by hand,
+// so that what the hints should say doesn't come from the code that words them.
+const findings = [
+  ("Count the stairs", "thirteen, thirteen, four, thirteen, thirteen, four"),
+  ("Pace to the door", "three, five, three, three, five, three"),
+  ("Feel for a switch", "a cord, a cord, matches, a switch, a cord, a cord"),
+  ("Feel the covers", "the quilt, an overcoat, the quilt, the quilt, the quilt, the quilt"),
+  ("Reach across the bed", "warmth, the edge, warmth, warmth, warmth, the edge"),
+  ("Put a foot down", "lino, boards, boards, boards, boards, boards"),
+  ("Lie still and listen", "trains, trains, water, water, water, water"),
+  ("Breathe in", "bread, bread, tar, bread, tar, bread"),
+  ("Call Mam", "voice, -, -, -, -, -"),
+  ("Call Bernie", "-, voice, -, -, -, -"),
+  ("Call Anselm", "-, -, voice, voice, -, -"),
+  ("Call Josie", "-, -, -, voice, -, voice"),
+  ("Call Bosun", "-, -, -, -, voice, -"),
+  ("Call Kit", "-, -, -, -, -, voice"),
+]
+
+fn button_for(reach: Reach) -> Str {
+  findings[all_reaches.find(reach) else panic("every reach is listed")].0
+}
+
+data Choice { words: Text, is_enabled: Bool }
+
+fn due_choice(button: Str, row: Str, tonight: Night, held: Home?) -> Choice {
+  finds = row.split_text(", ").list()
+  left = tonight.possible.map(home => finds[Int(home)])
+  is_known = left.all(found => found == left[0])
+  name = button.strip_prefix("Call ")
+  is_enabled = not is_known and (name is none or not tonight.has_called())
+
+  var words: Text = name else button
+  if is_known and name is none { words += " You know: {left[0]}" }
+  if is_enabled and held is some(home) {
+    own = finds[Int(home)]
+    share = "{left.count(found => found == own)} of {left.size}"
+    if name is none { words += " {own}, in {share}" }
+    if own == "voice" { words += " {share}" }
+  }
+
+  Choice { words, is_enabled }
+}
+
+// One night for each position, which is the homes that are left and whether a name has been called.
+fn positions() -> List<Night> {
+  Map.of(all_nights().reversed(), one => ((one.possible, one.has_called()), one)).values()
+}
+
+expect positions().size == 86
+
+fn expect_position(tab: BrowserTab, tonight: Night, held: Home?) {
+  titles = tonight.possible.map(home => "{home.title}")
+  expect tab.texts(css(".homes li:not(.erased) .title")) == titles
+  expect tab.texts(css(".homes button:enabled .title")) == titles
+  expect tab.texts(role(:status)) == [telling.remaining(titles.size)]
+
+  choices = findings.map(((button, row)) => due_choice(button, row, tonight, held))
+  expect tab.texts(css("#choices button")) == choices.map(choice => choice.words)
+  expect tab.texts(css("#choices button:enabled"))
+    == choices.filter(choice => choice.is_enabled).map(choice => choice.words)
+}
+
+fn expect_answers(tab: BrowserTab, tonight: Night) {
+  var lines = List<Text>()
+  for step in tonight.steps {
+    lines.push(telling.prose(step.sensation))
+    for home in step.erased {
+      lines.push("{telling.denial(home)} {telling.farewell(home, step.reach)}")
+    }
+  }
+
+  expect tab.texts(css(".sensation, .farewell")) == lines
+}
+
+// The positions go in batches, which can run side by side.
+test "in every position the page shows the right homes, answers and hints, whichever home is held"
+    with test_tabs {
+  set_time_limit(15m)
+  nights = positions()
+  batches = nights.chunks(8).list()
+  batch = batches[each(0..batches.size)]
+  tab = wake()
+  for tonight in batch {
+    for step in tonight.steps { tab.click(button_for(step.reach)) }
+    expect_position(tab, tonight, none)
+
+    for home in tonight.possible {
+      tab.click("Remember {home.title}")
+      expect_position(tab, tonight, home)
+      expect tab.texts(css("#recollection p")) == [recollection(home)]
+    }
+
+    expect_answers(tab, tonight)
+    if tonight.steps.is_empty() { tab.reload() } else { tab.click("Start another night") }
+  }
+}
