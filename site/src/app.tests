@@ -101,11 +101,24 @@ test "the light comes on by itself, a little after only one home is left" {
   expect tab.has_text(css("#morning"), "You are twenty, and have eleven shillings.")
 }
 
+// The status as the light comes on, and who the opening says is there.
+table greeting(home: Home) -> (Str, Str) {
+  :terrace => ("Gasworks Terrace. You are 7, with Mam and Col.", "“Peg!” shouts Mam")
+  :bakery  => ("Over the bakery. You are 20, with Bernie.", "every garment Bernie owns")
+  :boat    => ("The narrowboat. You are 29, with Anselm.", "Anselm sits up")
+  :avenue  => ("Larch Avenue. You are 43, with Anselm and Josie.", "“Mum,” says Josie")
+  :cottage => ("Shingle End. You are 66, with Bosun.", "Bosun, who has no name for you")
+  :annex   => ("The garden room. You are 84, with Josie and Kit.", "“Gran,” says Kit")
+}
+
 test "each home has its own morning, with time for two things" {
   set_time_limit(4m)
   home = each(Home.all)
   tab = wake()
   reach_morning(tab, home)
+  (status, greeter) = greeting(home)
+  expect tab.texts(role(:status)) == [status] and tab.has_text(css("#morning"), greeter)
+
   tab.click(mornings.invitation(home, :outdoors))
   expect tab.is_visible("There is time for one more.")
   tab.click(mornings.invitation(home, :lingering))
@@ -116,6 +129,7 @@ test "each home has its own morning, with time for two things" {
     mornings.closing(home),
   ]
   expect tab.is_disabled(mornings.invitation(home, :breakfast))
+  expect tab.texts(role(:status)) == [status] and standing(tab) == ["{home.age}"]
 }
 
 test "starting over halfway through a morning begins a whole new night" {
