@@ -1,6 +1,8 @@
-import test_tabs { css }
+import test_tabs { css, wait }
 import ./app { reach_morning, wake }
+import ./morning { way_to }
 import ./mornings
+import ./telling
 
 with test_tabs
 
@@ -38,4 +40,20 @@ test "the light still comes on if what's saved is damaged, and nothing more can 
   tab.set_storage_full(true)
   reach_morning(tab, :boat)
   expect tab.is_visible(mornings.opening(:boat))
+}
+
+test "two tabs that are in the dark together each have their own night, and both mornings are kept" {
+  set_time_limit(2m)
+  (one, other) = (wake(), wake())
+  for index in 0..3 {
+    one.click(telling.label(way_to(:boat)[index]))
+    other.click(telling.label(way_to(:cottage)[index]))
+  }
+
+  wait(6s)
+  expect one.texts(css(".homes li:not(.erased) .title")) == ["The narrowboat"]
+  expect other.texts(css(".homes li:not(.erased) .title")) == ["Shingle End"]
+  for tab in [one, other] {
+    expect tab.texts(css(".found .title")) == ["The narrowboat", "Shingle End"]
+  }
 }
