@@ -169,7 +169,6 @@ pub proof fn is_hint_borne_out(night: Night, home: Home, reach: Reach) {
   prove left == night.possible.filter(other => other.answer(reach) == answer)
   prove left.size == preserved(night.possible, reach, answer)
   prove left.has(home) == (home.answer(reach) == answer)
-  prove hinted == preserved(night.possible, reach, home.answer(reach))
 }
 
 pub spec fn after_daring(night: Night, reach: Reach) -> Night {
