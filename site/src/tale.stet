@@ -1,4 +1,4 @@
-// The state of the tale, and everything that the player can do to it.
+// Everything that the player can do to the tale, and the state that the views read.
 import ./album
 import ./bookmark
 import ./chimes
