@@ -1,0 +1,32 @@
+import test_tabs { css }
+import ./app { wake }
+import ./homes { Home, Reach, all_reaches }
+import ./night { Night, night_after }
+
+// The help's advice on aiming for a home. `is_advised` is how a reader would take it, so change the
+// two together.
+const advice = "So to wake in one home, hold it in mind, and reach for what it shares with most of the rest. Save your one call until that person is in at least half of the homes that are left. Call sooner, and you lose them."
+
+fn is_advised(tonight: Night, goal: Home, reach: Reach) -> Bool {
+  (sharing, left) = (tonight.agreeing_with(goal, reach), tonight.possible.size)
+  match reach {
+    :sense(_) => 2 * sharing > left or (left == 2 and tonight.possible[0] == goal)
+    :call(_) => goal.answer(reach) is :voice(_) and 2 * sharing >= left
+  }
+}
+
+test "the help gives the advice that's tested here" with test_tabs {
+  tab = wake()
+  tab.click("How the dark answers")
+  expect tab.texts(css("dialog p")).last() == advice
+}
+
+test "the help doesn't tell you to call Josie when that would lose the garden room" {
+  called = night_after([:sense(:breathe), :call(:josie)])
+  for reach in all_reaches {
+    var tonight = copy called
+    expect not tonight.dare(reach) or tonight.settled() == :avenue
+  }
+
+  expect not is_advised(night_after([:sense(:breathe)]), :annex, :call(:josie))
+}
