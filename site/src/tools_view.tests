@@ -30,3 +30,21 @@ test "the help doesn't tell you to call Josie when that would lose the garden ro
 
   expect not is_advised(night_after([:sense(:breathe)]), :annex, :call(:josie))
 }
+
+fn expect_to_wake_in(goal: Home, tonight: Night) {
+  expect tonight.possible.has(goal)
+  if tonight.settled() is not none { return }
+
+  advised =
+    all_reaches.filter(reach => tonight.refusal(reach) is none and is_advised(tonight, goal, reach))
+  expect not advised.is_empty()
+  for reach in advised {
+    var later = copy tonight
+    expect later.dare(reach)
+    expect_to_wake_in(goal, later)
+  }
+}
+
+test "the help always has a next step, and every way of following it ends in the home you want" {
+  expect_to_wake_in(each(Home.all), Night())
+}
