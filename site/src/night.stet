@@ -138,8 +138,7 @@ spec fn preserved(possible: [Home], reach: Reach, sensation: Sensation) -> Int {
   possible.count(home => home.answer(reach) == sensation)
 }
 
-// This is the help's advice: a name is answered just when that person is in at least half of the
-// homes that are left.
+// A name is answered just when that person is in at least half of the homes that are left.
 pub proof fn is_answered_by_half(possible: [Home], name: Name) {
   require not possible.is_empty()
 

@@ -57,7 +57,7 @@ view Help(on.close) {
     </p>
     <p>"In a tie, a voice beats silence. Otherwise the earliest home has its way."</p>
     <p>
-      "So to wake in one home, hold it in mind, and reach for what it shares with most of the rest. Save your one call until that person is in at least half of the homes that are left. Call sooner, and you lose them."
+      "So to wake in one home, hold it in mind, and reach for something it has that is in more than half of the homes still standing. Save your one call until two are left. If yours is the earlier, feel for anything. If it is the later, call someone who lived there and not in the other."
     </p>
     <footer><button on.click={on.close()}>"Close"</button></footer>
   </dialog.Dialog>

@@ -5,13 +5,13 @@ import ./night { Night, night_after }
 
 // The help's advice on aiming for a home. `is_advised` is how a reader would take it, so change the
 // two together.
-const advice = "So to wake in one home, hold it in mind, and reach for what it shares with most of the rest. Save your one call until that person is in at least half of the homes that are left. Call sooner, and you lose them."
+const advice = "So to wake in one home, hold it in mind, and reach for something it has that is in more than half of the homes still standing. Save your one call until two are left. If yours is the earlier, feel for anything. If it is the later, call someone who lived there and not in the other."
 
 fn is_advised(tonight: Night, goal: Home, reach: Reach) -> Bool {
   (sharing, left) = (tonight.agreeing_with(goal, reach), tonight.possible.size)
   match reach {
     :sense(_) => 2 * sharing > left or (left == 2 and tonight.possible[0] == goal)
-    :call(_) => goal.answer(reach) is :voice(_) and 2 * sharing >= left
+    :call(_) => goal.answer(reach) is :voice(_) and left == 2
   }
 }
 
