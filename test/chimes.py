@@ -1,0 +1,49 @@
+#!/usr/bin/env -S python3 -B
+"""Listens to the chimes, by having the page play them into a recording."""
+import chromium
+
+# The recording's clock only moves in `listen`, which returns the loudest sample of the next so many
+# seconds. So the result doesn't depend on how fast this machine is.
+RECORDER = """
+window.AudioContext = function () {
+  const context = new OfflineAudioContext(1, 30 * 32768, 32768)
+  const ear = new AnalyserNode(context, { fftSize: 8192 })  // This holds a quarter of a second.
+  Object.defineProperty(context, "destination", { value: ear.connect(context.destination) && ear })
+  let now = 0
+  window.listen = async seconds => {
+    let loudest = 0
+    for (const end = now + seconds; now < end; now += 0.25) {
+      const paused = context.suspend(now + 0.25)
+      if (now == 0) context.startRendering(); else context.resume()
+      await paused
+      const samples = new Float32Array(ear.fftSize)
+      ear.getFloatTimeDomainData(samples)
+      loudest = Math.max(loudest, ...samples.map(Math.abs))
+    }
+    return loudest
+  }
+  return context
+}
+"""
+
+AUDIBLE, SILENT = 0.03, 0.0001
+
+
+def expect_sound(tab, what):
+    loudest = tab.run("listen(0.25)")
+    assert AUDIBLE < loudest < 1, f"{what} reached a level of {loudest}"
+
+
+def expect_silence_when_turned_off(tab, what):
+    tab.click("Chimes")
+    tab.run("listen(0.25)")  # They may fade for this long.
+    loudest = tab.run("listen(5)")
+    assert loudest < SILENT, f"{what} went on at a level of {loudest} after the chimes were turned off"
+
+
+with chromium.open_tab() as tab:
+    tab.call("Page.addScriptToEvaluateOnNewDocument", source=RECORDER)
+    tab.visit()
+    tab.click("Chimes")
+    expect_sound(tab, "the first chord")
+    expect_silence_when_turned_off(tab, "the first chord")

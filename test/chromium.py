@@ -1,0 +1,99 @@
+"""Opens the built site in Chromium, for the scripts that check what a page test can't see or hear."""
+import contextlib
+import fcntl
+import functools
+import http.server
+import json
+import os
+import subprocess
+import tempfile
+import threading
+import time
+
+
+class Tab:
+    def __init__(self, url, commands, replies):
+        self.url, self.commands, self.replies = url, commands, replies
+        self.unread, self.count, self.session = b"", 0, {}
+        target = self.call("Target.createTarget", url="about:blank")
+        self.session = self.call("Target.attachToTarget", flatten=True, **target)
+
+    def call(self, method, **params):
+        """Sends a command of the DevTools protocol, and returns its result."""
+        self.count += 1
+        command = {"id": self.count, "method": method, "params": params, **self.session}
+        os.write(self.commands, json.dumps(command).encode() + b"\0")
+        while True:
+            while b"\0" not in self.unread:
+                received = os.read(self.replies, 1 << 20)
+                assert received, "Chromium has gone"
+                self.unread += received
+            text, self.unread = self.unread.split(b"\0", 1)
+            reply = json.loads(text)
+            if reply.get("id") == self.count:
+                assert "error" not in reply, reply
+                return reply["result"]
+
+    def run(self, script):
+        """Runs JavaScript, and returns its value once the page has had two frames to show the effect."""
+        drawn = "value => new Promise(done => requestAnimationFrame(() => requestAnimationFrame(() => done(value))))"
+        reply = self.call(
+            "Runtime.evaluate",
+            expression=f"Promise.resolve({script}).then({drawn})",
+            awaitPromise=True,
+            returnByValue=True,
+        )
+        assert "exceptionDetails" not in reply, reply
+        return reply["result"].get("value")
+
+    def wait_for(self, selector):
+        deadline = time.monotonic() + 60
+        while not self.run(f"!!document.querySelector({json.dumps(selector)})"):
+            assert time.monotonic() < deadline, f"{selector} never appeared"
+
+    def click(self, label):
+        self.run(f"document.querySelector('[aria-label={json.dumps(label)}]').click()")
+
+    def visit(self):
+        """Loads the page afresh."""
+        self.run("document.body.replaceChildren()")
+        self.call("Page.navigate", url=self.url)
+        self.wait_for("main")
+
+
+class QuietFiles(http.server.SimpleHTTPRequestHandler):
+    def log_message(self, *_):
+        pass
+
+
+@contextlib.contextmanager
+def open_tab():
+    """Gives a blank tab that asks for less motion, so that the picture holds still."""
+    files = functools.partial(QuietFiles, directory=os.environ["SITE"])
+    server = http.server.ThreadingHTTPServer(("127.0.0.1", 0), files)
+    threading.Thread(target=server.serve_forever, daemon=True).start()
+    (their_commands, commands), (replies, their_replies) = os.pipe(), os.pipe()
+
+    def pass_pipes():  # Chromium reads from descriptor 3, and writes to 4.
+        ends = [fcntl.fcntl(end, fcntl.F_DUPFD, 5) for end in (their_commands, their_replies)]
+        os.dup2(ends[0], 3)
+        os.dup2(ends[1], 4)
+
+    program = os.environ.get("CHROME_PATH", "chromium")
+    flags = "--headless --no-sandbox --disable-background-networking --remote-debugging-pipe --force-prefers-reduced-motion"
+    with tempfile.TemporaryDirectory(ignore_cleanup_errors=True) as profile:
+        browser = subprocess.Popen(
+            [program, *flags.split(), f"--user-data-dir={profile}"],
+            preexec_fn=pass_pipes,
+            close_fds=False,
+            stderr=subprocess.DEVNULL,
+        )
+        os.close(their_replies)
+        try:
+            tab = Tab(f"http://127.0.0.1:{server.server_port}/", commands, replies)
+            tab.call("Page.enable")
+            tab.call("Emulation.setFocusEmulationEnabled", enabled=True)
+            yield tab
+        finally:
+            browser.terminate()
+            browser.wait()
