@@ -24,6 +24,13 @@ window.AudioContext = function () {
   }
   return context
 }
+
+window.notes = []
+const start = OscillatorNode.prototype.start
+OscillatorNode.prototype.start = function (at) {
+  notes.push(Math.round(this.frequency.value))
+  start.call(this, at)
+}
 """
 
 AUDIBLE, SILENT = 0.03, 0.0001
@@ -41,9 +48,42 @@ def expect_silence_when_turned_off(tab, what):
     assert loudest < SILENT, f"{what} went on at a level of {loudest} after the chimes were turned off"
 
 
+def dare(tab):
+    tab.click("Count the stairs")
+
+
+def bring_the_light(tab):
+    for label in ["Count the stairs", "Pace to the door", "Feel for a switch"]:
+        tab.click(label)
+    tab.wait_for("#morning")
+
+
+def turn_on_again(tab):
+    tab.click("Chimes")
+    tab.click("Chimes")
+
+
 with chromium.open_tab() as tab:
     tab.call("Page.addScriptToEvaluateOnNewDocument", source=RECORDER)
     tab.visit()
     tab.click("Chimes")
     expect_sound(tab, "the first chord")
     expect_silence_when_turned_off(tab, "the first chord")
+
+    # Each thing that rings ends on its own chord, in hertz, which is heard and can be cut off.
+    for ring, chord in [
+        (dare, [659, 494, 370, 294]),
+        (bring_the_light, [330, 494, 659, 824, 989, 1319]),
+        (turn_on_again, [659, 494, 440, 370, 294, 220]),
+    ]:
+        tab.visit()
+        tab.click("Chimes")
+        tab.run("listen(5)")
+        ring(tab)
+        notes = tab.run("notes")
+        assert notes[-len(chord):] == chord, f"{ring.__name__} played {notes}"
+        expect_sound(tab, ring.__name__)
+        expect_silence_when_turned_off(tab, ring.__name__)
+
+    bring_the_light(tab)
+    assert tab.run("listen(1)") < SILENT, "a night was heard with the chimes off"
