@@ -62,7 +62,9 @@ h1 { margin: 0; font-size: 1.7rem; font-weight: 400; letter-spacing: 0.01em }
   flex: 1;
   min-height: 0;
   overflow-y: auto;
-  padding: 2rem 0.5rem 1.5rem 0;
+  margin-left: -0.5rem;
+  padding: 2rem 0.5rem 1.5rem;
+  outline-offset: -2px; /* The mask would hide a focus ring that was outside the box. */
   font-size: 1.1rem;
   line-height: 1.5;
   scroll-behavior: smooth;
@@ -121,7 +123,7 @@ h1 { margin: 0; font-size: 1.7rem; font-weight: 400; letter-spacing: 0.01em }
   .aside { margin: 0.3rem 0; font-size: 0.85rem }
   .passage { scroll-margin: 1rem }
 
-  #story { padding: 1.1rem 0 1rem; font-size: 0.97rem; line-height: 1.36 }
+  #story { padding: 1.1rem 0.5rem 1rem; margin-inline: -0.5rem; font-size: 0.97rem; line-height: 1.36 }
   #choices { font-size: 0.87rem }
 }
 

@@ -11,9 +11,9 @@ def press_tab(tab):
 def expect_focus_to_show(tab):
     """Compares the screen with and without the focus on the element that has it."""
     name = tab.run("(window.stop_at = document.activeElement).ariaLabel ?? stop_at.innerText")
-    focused = tab.call("Page.captureScreenshot")
+    focused = tab.call("Page.captureScreenshot", optimizeForSpeed=True)
     tab.run("stop_at.blur()")
-    assert tab.call("Page.captureScreenshot") != focused, f"nothing shows that the focus is on {name!r}"
+    assert tab.call("Page.captureScreenshot", optimizeForSpeed=True) != focused, f"nothing shows that the focus is on {name!r}"
     tab.run("stop_at.focus()")
     return name
 
