@@ -215,3 +215,13 @@ test "on a phone, the plans, the latest answer and the choices are all on the sc
   expect answer.y + answer.height < choices.y and choices.y + choices.height <= 800.0
   expect not tab.overflows_horizontally(css("html, button"))
 }
+
+test "on a phone that's held sideways, the plans are in view as one of them is erased" {
+  tab = wake()
+  tab.resize(667, 375)
+  tab.set_reduced_motion(true)
+  tab.click("Breathe in")
+  wait(2s)
+  plans = tab.bounding_box(css("canvas"))
+  expect 0.0 <= plans.y and plans.y + plans.height <= 375.0
+}
