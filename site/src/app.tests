@@ -225,3 +225,43 @@ test "on a phone that's held sideways, the plans are in view as one of them is e
   plans = tab.bounding_box(css("canvas"))
   expect 0.0 <= plans.y and plans.y + plans.height <= 375.0
 }
+
+// Phones both ways up, a zoomed laptop, and each side of the style sheet's breakpoints.
+const windows = [
+  (320, 568),
+  (375, 553),
+  (568, 320),
+  (640, 360),
+  (844, 390),
+  (832, 544),
+  (832, 545),
+  (833, 545),
+  (768, 1024),
+]
+
+fn expect_in_view(tab: BrowserTab, passage: Text, height: Int) {
+  wait(2s)
+  (plans, words) = (tab.bounding_box(css("canvas")), tab.bounding_boxes(css("{passage} p"))[0])
+  (first_line, choices) = (words.y + 20.0, tab.bounding_box(css("#choices")))
+  expect 0.0 < plans.y + plans.height / 2.0 < F64(height)
+  expect max(0.0, tab.bounding_box(css("#story")).y) <= words.y
+  expect first_line < min(choices.y, F64(height))
+  expect not tab.overflows_horizontally(css("html, button"))
+}
+
+test "in a window of any shape, most of the picture and the start of each answer are in view" {
+  set_time_limit(4m)
+  (width, height) = each(windows)
+  tab = wake()
+  tab.resize(width, height)
+  tab.set_reduced_motion(true)
+  for index, reach in way_to(:avenue) {
+    tab.click(telling.label(reach))
+    expect_in_view(tab, "#step-{index}", height)
+  }
+
+  wait(4s)
+  expect_in_view(tab, "#morning", height)
+  tab.click(mornings.invitation(:avenue, :outdoors))
+  expect_in_view(tab, "#pastime-outdoors", height)
+}
