@@ -18,7 +18,6 @@ main {
   display: grid;
   grid-template-columns: minmax(0, 1fr) clamp(24rem, 37vw, 36rem);
   height: 100dvh;
-  min-height: 34rem;
   background: var(--paper);
   color: var(--ink);
   transition: background-color 1.2s, color 0.6s;
@@ -110,8 +109,8 @@ h1 { margin: 0; font-size: 1.7rem; font-weight: 400; letter-spacing: 0.01em }
 
 @keyframes appear { from { opacity: 0 } }
 
-/* On a phone the stage goes above the tale, and everything still fits on one screen. */
-@media (max-width: 52rem) {
+/* On a phone everything is smaller, and the stage goes above the tale. */
+@media (max-width: 52rem), (max-height: 34rem) {
   main { grid-template: minmax(0, 41fr) minmax(0, 59fr) / minmax(0, 1fr); min-height: 42rem }
 
   h1 { font-size: 1.15rem }
@@ -125,6 +124,11 @@ h1 { margin: 0; font-size: 1.7rem; font-weight: 400; letter-spacing: 0.01em }
 
   #story { padding: 1.1rem 0.5rem 1rem; margin-inline: -0.5rem; font-size: 0.97rem; line-height: 1.36 }
   #choices { font-size: 0.87rem }
+}
+
+/* A short window has no room to stack them, and the picture would be scrolled out of sight. */
+@media (max-height: 34rem) and (orientation: landscape) {
+  main { grid-template: minmax(0, 1fr) / repeat(2, minmax(0, 1fr)); min-height: 20rem }
 }
 
 @media (prefers-reduced-motion: reduce) {

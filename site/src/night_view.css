@@ -12,7 +12,7 @@ button { flex-direction: column; gap: 0; min-height: 2.9rem; padding: 0.15rem 0.
 button span, button small { line-height: 1.1 }
 button small { color: inherit; font-size: 0.82rem; font-style: italic }
 
-@media (max-width: 52rem) {
+@media (max-width: 52rem), (max-height: 34rem) {
   .farewell, #recollection { font-size: 0.88rem }
   .senses, .names { gap: 0.2rem }
 
