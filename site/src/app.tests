@@ -265,3 +265,12 @@ test "in a window of any shape, most of the picture and the start of each answer
   tab.click(mornings.invitation(:avenue, :outdoors))
   expect_in_view(tab, "#pastime-outdoors", height)
 }
+
+test "on a phone, an answer is shown from its start when a home is held in mind" {
+  tab = wake()
+  tab.resize(390, 664)
+  tab.set_reduced_motion(true)
+  tab.click("Remember Larch Avenue")
+  tab.click("Count the stairs")
+  expect_in_view(tab, "#step-0", 664)
+}
