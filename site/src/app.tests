@@ -239,9 +239,9 @@ const windows = [
   (768, 1024),
 ]
 
-fn expect_in_view(tab: BrowserTab, passage: Text, height: Int) {
+fn expect_in_view(tab: BrowserTab, paragraphs: Str, height: Int) {
   wait(2s)
-  (plans, words) = (tab.bounding_box(css("canvas")), tab.bounding_boxes(css("{passage} p"))[0])
+  (plans, words) = (tab.bounding_box(css("canvas")), tab.bounding_boxes(css(paragraphs))[0])
   (first_line, choices) = (words.y + 20.0, tab.bounding_box(css("#choices")))
   expect 0.0 < plans.y + plans.height / 2.0 < F64(height)
   expect max(0.0, tab.bounding_box(css("#story")).y) <= words.y
@@ -249,21 +249,29 @@ fn expect_in_view(tab: BrowserTab, passage: Text, height: Int) {
   expect not tab.overflows_horizontally(css("html, button"))
 }
 
-test "in a window of any shape, most of the picture and the start of each answer are in view" {
-  set_time_limit(4m)
+test "in a window of any shape, most of the picture and the start of each passage are in view" {
+  set_time_limit(8m)
   (width, height) = each(windows)
+  is_holding = each(false, true)
   tab = wake()
   tab.resize(width, height)
   tab.set_reduced_motion(true)
   for index, reach in way_to(:avenue) {
+    if is_holding {
+      tab.click("Remember {[Home.cottage, :terrace, :avenue][index].title}")
+      expect_in_view(tab, "#recollection p", height)
+    }
+
     tab.click(telling.label(reach))
-    expect_in_view(tab, "#step-{index}", height)
+    expect_in_view(tab, "#step-{index} p", height)
   }
 
   wait(4s)
-  expect_in_view(tab, "#morning", height)
+  expect_in_view(tab, "#morning p", height)
   tab.click(mornings.invitation(:avenue, :outdoors))
-  expect_in_view(tab, "#pastime-outdoors", height)
+  expect_in_view(tab, "#pastime-outdoors p", height)
+  tab.click("Start another night")
+  expect_in_view(tab, "#waking", height)
 }
 
 test "on a phone, an answer is shown from its start when a home is held in mind" {
@@ -272,5 +280,5 @@ test "on a phone, an answer is shown from its start when a home is held in mind"
   tab.set_reduced_motion(true)
   tab.click("Remember Larch Avenue")
   tab.click("Count the stairs")
-  expect_in_view(tab, "#step-0", 664)
+  expect_in_view(tab, "#step-0 p", 664)
 }
