@@ -57,9 +57,10 @@ pub fn sleep_again() {
   turn_to("waking")
 }
 
+// A passage may be taller than the space for it, so it's always brought in by its top.
 action turn_to(passage: Text) {
   restart if running
 
   await next_draw()
-  Window.scroll_into_view(passage)
+  Window.scroll_to(passage)
 }
