@@ -57,3 +57,12 @@ test "two tabs that are in the dark together each have their own night, and both
     expect tab.texts(css(".found .title")) == ["The narrowboat", "Shingle End"]
   }
 }
+
+// A browser has no lock on its storage, so the later of two saves that start together wins.
+test "a morning isn't lost when another tab, saving at the same instant, writes over it" {
+  tab = wake()
+  reach_morning(tab, :boat)
+  tab.store(:local, "mornings", `{"mornings":["cottage"]}`)
+  tab.reload()
+  expect tab.texts(css(".found .title")) == ["The narrowboat", "Shingle End"]
+}
