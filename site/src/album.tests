@@ -66,3 +66,29 @@ test "a morning isn't lost when another tab, saving at the same instant, writes 
   tab.reload()
   expect tab.texts(css(".found .title")) == ["The narrowboat", "Shingle End"]
 }
+
+test "whatever album another tab saves, its mornings and those found in this tab are all kept" {
+  set_time_limit(4m)
+  found_by_us = [Home.bakery, :cottage]
+  tab = wake()
+  for home in found_by_us {
+    reach_morning(tab, home)
+    tab.click("Start another night")
+  }
+
+  for bits in 0..64 {
+    theirs = Home.all.filter(home => (bits >> Int(home)) & 1 == 1)
+    tab.store(:local, "mornings", json.encode(Album { mornings: theirs }))
+    kept = json.decode<Album>(tab.stored(:local, "mornings") else panic("one was just saved"))
+    expect kept.mornings.sorted_by(home => home.age)
+      == Home.all.filter(home => theirs.has(home) or found_by_us.has(home))
+  }
+}
+
+test "an album that's been cleared stays cleared, though a tab that found a morning is open" {
+  tab = wake()
+  reach_morning(tab, :boat)
+  expect tab.count(css(".found")) == 1
+  tab.store(:local, "mornings", none)
+  expect tab.count(css(".found")) == 0 and tab.stored(:local, "mornings") is none
+}
