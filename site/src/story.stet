@@ -20,6 +20,11 @@ pub type Story { pub readonly tonight: Night, pub readonly today: Morning? }
   claim every method except [spend] {
     if old @today is not none { identical(@today, old @today) }
   }
+  // A morning begins only when the light is turned on, and with all of its time still to spend.
+  claim every method except [turn_on_light] { (@today is none) == (old @today is none) }
+  claim every method {
+    if old @today is none and @today is some(today) { today.spent.is_empty() }
+  }
 
 pub fn Story.new() -> Story {
   claim result.tonight.steps.is_empty() and result.today is none
@@ -42,7 +47,6 @@ pub fn Story.turn_on_light(edit self) {
 }
 
 pub fn Story.spend(edit self, pastime: Pastime) {
-  claim (@today is none) == (old @today is none)
   claim if old @today is some(before) and @today is some(after) {
     after.spent
       == if before.has_time_for(pastime) { before.spent + [pastime] } else { before.spent }
