@@ -1,16 +1,51 @@
 // Where the page has got to in the story. Only a var's own file can replace it, so this one is kept
-// apart from the handlers. They can only call a Story's proved methods, or start over, and the
-// claims in app.stet say who may do that. Put nothing else in this file.
+// apart from the handlers, and each function here says all that it does to the night and the
+// morning. The claims in app.stet say who may start over. Put nothing else in this file.
 import ./homes { Reach }
 import ./morning { Pastime }
+import ./night { after_daring }
 import ./story { Story }
 
 pub var so_far = Story()
 
-pub fn dare(reach: Reach) -> Bool { @so_far.dare(reach) }
+pub fn dare(reach: Reach) -> Bool {
+  spec before = old @so_far
+  claim result == (before.tonight.refusal(reach) is none)
+  claim identical(@so_far.tonight, after_daring(before.tonight, reach))
+  claim identical(@so_far.today, before.today)
 
-pub fn turn_on_light() { @so_far.turn_on_light() }
+  @so_far.dare(reach)
+}
 
-pub fn spend(pastime: Pastime) { @so_far.spend(pastime) }
+pub fn turn_on_light() {
+  spec before = old @so_far
+  claim identical(@so_far.tonight, before.tonight)
+  claim match @so_far.today {
+    none => before.tonight.possible.size > 1
+    some(today) => if before.today is none {
+      today.spent.is_empty()
+    } else {
+      identical(@so_far.today, before.today)
+    }
+  }
 
-pub fn start_over() { @so_far = Story() }
+  @so_far.turn_on_light()
+}
+
+pub fn spend(pastime: Pastime) {
+  spec before = old @so_far
+  claim identical(@so_far.tonight, before.tonight)
+  claim (@so_far.today is none) == (before.today is none)
+  claim if before.today is some(earlier) and @so_far.today is some(today) {
+    today.spent
+      == if earlier.has_time_for(pastime) { earlier.spent + [pastime] } else { earlier.spent }
+  }
+
+  @so_far.spend(pastime)
+}
+
+pub fn start_over() {
+  claim @so_far.tonight.steps.is_empty() and @so_far.today is none
+
+  @so_far = Story()
+}

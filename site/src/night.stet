@@ -14,12 +14,12 @@ pub type Night { pub readonly possible: List<Home>, pub readonly steps: List<Ste
     every step in @steps { home.answer(step.reach) == step.sensation }
   }
   // A home is gone only if one of the sensations disagrees with it.
-  claim every home: Home {
+  claim every home in Home.all {
     @possible.has(home) or any step in @steps { home.answer(step.reach) != step.sensation }
   }
   // The farewells and the crumbling plans go by `erased`, which has each lost home in just one
   // step, and no home that's still possible.
-  claim every home: Home {
+  claim every home in Home.all {
     @steps.count(step => step.erased.has(home)) == if @possible.has(home) { 0 } else { 1 }
   }
   // No home is listed twice, so the size of the list is the number of homes.

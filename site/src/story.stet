@@ -32,6 +32,10 @@ pub fn Story.new() -> Story {
   Story { tonight: Night(), today: none }
 }
 
+// To prove a claim about a var, the prover has to be shown a value that it could hold. It can't
+// check this one against an `every home: Home`, so a Night's claims go over `Home.all`.
+pub spec fn example() -> Story { Story() }
+
 // Returns false, and changes nothing, if the reach is refused.
 pub fn Story.dare(edit self, reach: Reach) -> Bool {
   claim result == (old @tonight.refusal(reach) is none)
