@@ -1,8 +1,11 @@
 import test_tabs { BrowserTab, TestColor, css, open_blank_tab, wait }
 import ./app { reach_morning, wake }
 import ./homes { Home, Reach }
-import ./model/solid { Color }
-import ./morning { Morning, way_to }
+import ./model/solid { Color, Solid }
+import ./model/staging { Figure }
+import ./model/walk
+import ./morning { Morning, Pastime, morning_in, way_to }
+import ./mornings
 import ./night { Night, night_after }
 import ./picture/camera { Camera }
 import ./plans/geometry { Point }
@@ -212,4 +215,34 @@ test "each morning is painted with its own people, walls, covers and ground" {
     .filter(((_, at, due)) => not looks_like(color_on(tab, way_to(home), home, at), due))
   expect unseen == []
   expect tab.name_of(css("canvas")).starts_with("{home.title} in the morning sun")
+}
+
+// The middle of a figure's chest, or of a dog's back.
+fn chest(standing: Solid, figure: Figure) -> Point {
+  feet = standing.bottom - walk.ankle_height
+  standing.area.center().at_height(feet + figure.height * 0.55)
+}
+
+test "in every pastime, each person can be seen where the scene puts them" {
+  set_time_limit(4m)
+  (home, pastimes) =
+    (each(Home.all), each([Pastime.lingering, :breakfast], [:breakfast, :outdoors]))
+  tab = open_still_tab()
+  tab.set_frame_rate(1)
+  reach_morning(tab, home)
+  var today = morning_in(home), hidden = List<Text>()
+  for pastime in pastimes {
+    today.spend(pastime)
+    tab.click(mornings.invitation(home, pastime))
+    wait(1s)
+    for standing in walk.figures(today, F64(today.spent.size)) {
+      :actor(actor) = standing.shape else panic("a figure is an actor")
+      seen = color_on(tab, way_to(home), home, chest(standing, actor.figure))
+      if not looks_like(seen, actor.figure.clothes) {
+        hidden.push("{actor.figure.name}, {pastime.name}")
+      }
+    }
+  }
+
+  expect hidden == []
 }
