@@ -67,12 +67,12 @@ test "a home that's held in mind is recalled, and says what each reach would fin
     "water, in 4 of 5",
     "tar, in 2 of 5",
   ]
-  expect tab.texts(css(".names small")) == ["2 of 5"]
-  expect tab.has_text("Call Anselm", "2 of 5")
+  expect tab.texts(css(".names small")) == ["not here", "2 of 5"]
+  expect tab.has_text("Call Mam", "not here") and tab.has_text("Call Anselm", "2 of 5")
 
   tab.click("Remember The narrowboat")
   expect tab.count(css("#recollection")) == 0
-  expect tab.texts(css("#choices small")) == ["You know: boards"]
+  expect tab.texts(css("#choices small")) == ["You know: boards", "not here"]
 }
 
 test "holding a home in mind doesn't save it, and once it's lost it can't be held" {

@@ -54,6 +54,16 @@ pub fn Night.agreeing_with(self, home: Home, reach: Reach) -> Int {
   @possible.count(other => other.answer(reach) == home.answer(reach))
 }
 
+// The answer that every home still possible would give, if they'd all give the same.
+pub fn Night.known_answer(self, reach: Reach) -> Sensation? {
+  claim every sensation: Sensation {
+    (result == sensation) == (every home in @possible { home.answer(reach) == sensation })
+  }
+
+  first = @possible[0].answer(reach)
+  if @possible.all(home => home.answer(reach) == first) { first } else { none }
+}
+
 // Why this can't be tried now, or none if it can.
 pub fn Night.refusal(self, reach: Reach) -> Refusal? {
   spec is_telling = any one in @possible {
@@ -64,8 +74,7 @@ pub fn Night.refusal(self, reach: Reach) -> Refusal? {
   claim (result is none) == (is_telling and not is_second_call)
 
   if reach is :call(_) and @has_called() { return :already_called }
-  first = @possible[0].answer(reach)
-  if @possible.all(home => home.answer(reach) == first) { :already_known } else { none }
+  if @known_answer(reach) is none { none } else { :already_known }
 }
 
 // Tries something in the dark. Returns false, and changes nothing, if it's refused.

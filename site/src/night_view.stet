@@ -74,11 +74,15 @@ view ReachButton(reach: Reach, words: Str) {
 // mind.
 fn hint(reach: Reach) -> Text? {
   tonight = tale.tonight
-  if tonight.refusal(reach) is not none {
-    if reach is :call(_) { return none }
-    return "You know: {telling.gist(tonight.possible[0].answer(reach))}"
+  if tonight.known_answer(reach) is some(known) {
+    return match known {
+      :voice(_) => "here"
+      :silence(_) => "not here"
+      else => "You know: {telling.gist(known)}"
+    }
   }
 
+  if tonight.refusal(reach) is not none { return none }
   home = try tale.held
   share = "{tonight.agreeing_with(home, reach)} of {tonight.possible.size}"
   match home.answer(reach) {

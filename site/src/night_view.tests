@@ -36,7 +36,14 @@ fn due_choice(button: Str, row: Str, tonight: Night, held: Home?) -> Choice {
   is_enabled = not is_known and (name is none or not tonight.has_called())
 
   var words: Text = name else button
-  if is_known and name is none { words += " You know: {left[0]}" }
+  if is_known {
+    words += match left[0] {
+      "voice" => " here"
+      "-" => " not here"
+      else => " You know: {left[0]}"
+    }
+  }
+
   if is_enabled and held is some(home) {
     own = finds[Int(home)]
     share = "{left.count(found => found == own)} of {left.size}"
@@ -76,6 +83,19 @@ fn expect_answers(tab: BrowserTab, tonight: Night) {
   }
 
   expect tab.texts(css(".sensation, .farewell")) == lines
+}
+
+test "a grayed name says whether that person is here, to the eye and to a screen reader"
+    with test_tabs {
+  tab = wake()
+  for label in ["Reach across the bed", "Pace to the door", "Put a foot down"] { tab.click(label) }
+
+  expect tab.texts(css(".homes li:not(.erased) .title")) == ["The narrowboat", "Larch Avenue"]
+  expect tab.texts(css(".names button:disabled"))
+    == ["Mam not here", "Bernie not here", "Anselm here", "Bosun not here", "Kit not here"]
+  expect tab.texts(css(".names button:enabled")) == ["Josie"]
+  expect Name.all.map(name => tab.attribute("Call {name.spoken}", "aria-description"))
+    == ["not here", "not here", "here", none, "not here", "not here"]
 }
 
 // The positions go in batches, which can run side by side.
