@@ -246,3 +246,17 @@ test "in every pastime, each person can be seen where the scene puts them" {
 
   expect hidden == []
 }
+
+test "as the light comes on in the narrowboat, no name is written over Anselm" {
+  tab = open_still_tab()
+  tab.set_frame_rate(1)
+  reach_morning(tab, :boat)
+  wait(1s)
+  anselm = walk.figures(morning_in(:boat), 0.0)[1].area.center()
+  for across in [-0.06, 0.0, 0.06] {
+    for z in [0.9, 1.0, 1.1, 1.2, 1.3] {
+      jersey = anselm + Point(across, -across, z: z)
+      expect looks_like(color_on(tab, way_to(:boat), :boat, jersey), 0x35558a)
+    }
+  }
+}
