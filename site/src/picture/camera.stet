@@ -27,9 +27,9 @@ pub fn Camera.pixel(self, point: Point) -> Point { @origin + @pose.flatten(point
 pub fn Camera.has_room_for_names(self) -> Bool { @scale > 26.0 }
 
 // The size is a whole number, since a browser is slow to draw text at a size that it hasn't seen.
-pub fn Camera.font(self) -> Text {
-  "italic {(@scale * 0.28).to_int_clamped(11, 17)}px Georgia, serif"
-}
+pub fn Camera.font_size(self) -> Int { (@scale * 0.28).to_int_clamped(11, 17) }
+
+pub fn Camera.font(self) -> Text { "italic {@font_size()}px Georgia, serif" }
 
 test "the frame is centered, and as large as the canvas's tighter side allows" {
   camera =

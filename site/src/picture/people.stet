@@ -11,7 +11,7 @@ const skin: Color = 0xf0c29c
 const dark: Color = 0x35291f
 
 pub fn paint(brush: Brush, solid: Solid, actor: Actor, seconds: F64) {
-  flat = facing_the_eye(brush, solid)
+  flat = Brush { ..brush, camera: facing_the_eye(brush.camera, solid) }
   brush.pen.global_alpha = actor.opacity
   brush.wash(
     solid.area.grown(0.06).corners(z: solid.bottom - ankle_height),
@@ -29,7 +29,7 @@ pub fn paint(brush: Brush, solid: Solid, actor: Actor, seconds: F64) {
 pub fn paint_name(brush: Brush, solid: Solid, actor: Actor) {
   if not brush.camera.has_room_for_names() { return }
   pen = brush.pen
-  at = facing_the_eye(brush, solid).camera.pixel(Point(0, -actor.figure.height - 0.14))
+  at = name_point(brush.camera, solid, actor.figure)
   pen.global_alpha = actor.opacity * brush.camera.pose.rise
   pen.font = brush.camera.font()
   pen.text_align = :center
@@ -40,15 +40,18 @@ pub fn paint_name(brush: Brush, solid: Solid, actor: Actor) {
   pen.fill_text(actor.figure.name, at.x, at.y)
 }
 
-// A brush whose origin is between the figure's feet, with y pointing down the screen.
-fn facing_the_eye(brush: Brush, solid: Solid) -> Brush {
-  camera = Camera {
-    pose: Pose { pivot: Point(0, 0), degrees: 0 },
-    origin: brush.camera.pixel(solid.area.center().at_height(solid.bottom - ankle_height)),
-    scale: brush.camera.scale * brush.camera.pose.rise * 0.9,
-  }
+// The pixel at the middle of a name's baseline.
+fn name_point(camera: Camera, solid: Solid, figure: Figure) -> Point {
+  facing_the_eye(camera, solid).pixel(Point(0, -figure.height - 0.14))
+}
 
-  Brush { ..brush, camera }
+// A camera whose origin is between the figure's feet, with y pointing down the screen.
+fn facing_the_eye(camera: Camera, solid: Solid) -> Camera {
+  Camera {
+    pose: Pose { pivot: Point(0, 0), degrees: 0 },
+    origin: camera.pixel(solid.area.center().at_height(solid.bottom - ankle_height)),
+    scale: camera.scale * camera.pose.rise * 0.9,
+  }
 }
 
 fn person(brush: Brush, figure: Figure, seconds: F64) {
