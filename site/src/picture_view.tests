@@ -169,14 +169,14 @@ fn sights(home: Home) -> List<(Str, Point, Color)> {
     ]
     :boat => [
       ("you", Point(7.2, 1.8, z: 0.85), 0xd6382b),
-      ("Anselm", Point(6.1, 1, z: 1.3), 0x35558a),
+      ("Anselm", Point(5.75, 1.45, z: 1.3), 0x35558a),
       ("the cabin wall", Point(8.5, 0.08, z: 1.6), 0xbc9971),
       ("the quilt", Point(8.6, 0.5, z: 0.4), 0xb8513f),
       ("the towpath", Point(11, -1.2, z: -0.2), 0xaac382),
     ]
     :avenue => [
       ("you", Point(1.5, 2.1, z: 2.8), 0xd6382b),
-      ("Anselm", Point(2.6, 1.3, z: 3.05), 0x35558a),
+      ("Anselm", Point(2.65, 1.25, z: 3.05), 0x35558a),
       ("Josie", Point(1.9, 4.8, z: 2.5), 0xffffff),
       ("the wall", Point(0.08, 2.5, z: 3.65), 0xc2cd9c),
       ("the quilt", Point(2.1, 1.55, z: 2.32), 0xb8513f),
@@ -184,7 +184,7 @@ fn sights(home: Home) -> List<(Str, Point, Color)> {
     ]
     :cottage => [
       ("you", Point(2, 0.7, z: 2.8), 0xd6382b),
-      ("Bosun", Point(2.4, 2, z: 2.33), 0x8a552b),
+      ("Bosun", Point(2.1, 2.3, z: 2.33), 0x8a552b),
       ("the wall", Point(0.08, 1.5, z: 3.65), 0xeae6e0),
       ("the quilt", Point(0.6, 2.1, z: 2.32), 0xa14a41),
       ("the beach", Point(8, 6.4, z: -0.05), 0xe4d3af),
