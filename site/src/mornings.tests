@@ -69,3 +69,8 @@ test "nobody is in a morning who didn't live in that home" {
   present = whole.replace("Anselm’s drawer", "").replace("Col’s pyjamas", "")
   expect people_in(present).join(" and ") == home.company
 }
+
+test "after the frost with Col, the ending says who does up your button" {
+  expect not mentions(passage(:terrace, :lingering), "she")
+  expect people_in(closing(:terrace)) == ["Mam"]
+}
