@@ -74,3 +74,25 @@ test "after the frost with Col, the ending says who does up your button" {
   expect not mentions(passage(:terrace, :lingering), "she")
   expect people_in(closing(:terrace)) == ["Mam"]
 }
+
+// Who an ending is about, and the words that bring you to where it happens.
+table parting(home: Home) -> (Str, Str) {
+  :terrace => ("Mam", "at the back door")
+  :bakery  => ("Bernie", "at the bakehouse door")
+  :boat    => ("Anselm", "out to the bow")
+  :avenue  => ("Anselm and Josie", "in the kitchen")
+  :cottage => ("Bosun", "on the porch")
+  :annex   => ("Josie", "in the garden")
+}
+
+// Any of three passages may come before an ending, so it can lean on none of them.
+test "each ending says where it is and who is in it, and names them before any pronoun" {
+  home = each(Home.all)
+  (told, (people, place)) = (closing(home), parting(home))
+  expect people_in(told).join(" and ") == people and mentions(told, place)
+
+  before_any_name = people_in(told).map(name => told.cut_text(name).0).min_by(words => words.size)
+  for pronoun in ["she", "her", "he", "him", "his", "they", "them", "both", "neither"] {
+    expect not mentions(before_any_name else told, pronoun)
+  }
+}
