@@ -53,13 +53,14 @@ pub table passage(home: Home, pastime: Pastime) -> Str {
   :annex   | :outdoors  => "Each blob has a full stop in it, and some of the full stops have turned into commas. Kit wants to know whether a frog remembers being a tadpole. Not in the daytime, you say. But you think that sometimes, if it wakes in the night, it feels about for its tail."
 }
 
+// An ending may follow any of its home's pastimes, so it brings its own place and people.
 pub table closing(home: Home) -> Str {
-  :terrace => "Then the works hooter goes, and she does up your top button and turns you round by the head. “Go on,” she says. “It’ll all still be here when you get back.”"
-  :bakery  => "Somewhere a clock strikes nine, and you are both late, for jobs you will not remember having. You will remember that she had jam on her sleeve."
-  :boat    => "Another boat goes by, and its wake lifts everything you own an inch, and sets it down again. Neither of you spills a drop."
-  :avenue  => "Then the gate bangs, and the house ticks, and it is ten to nine. Nothing happened, that day. You would not have known to ask for it."
-  :cottage => "The tide turns, without making anything of it. It is not the home you would have picked, out of the six. But somebody here wants his breakfast, and it is turning out fine."
-  :annex   => "“You look miles away,” says Josie. “Did you sleep?” On and off, you tell her. You say you had some people to see."
+  :terrace => "Then the works hooter goes. Mam catches you at the back door, does up your top button and turns you round by the head. “Go on,” she says. “It’ll all still be here when you get back.”"
+  :bakery  => "By the time a clock strikes nine, you and Bernie have fetched up at the bakehouse door, both late, for jobs you will not remember having. You will remember that she had jam on her sleeve."
+  :boat    => "Later, you and Anselm take two full mugs out to the bow. Another boat goes by, and its wake lifts everything you own an inch, and sets it down again. Neither of you spills a drop."
+  :avenue  => "Then the gate bangs behind Anselm and Josie. You stand in the kitchen, and the house ticks, and it is ten to nine. Nothing happened, that day. You would not have known to ask for it."
+  :cottage => "You end up on the porch with Bosun. The tide turns, without making anything of it. It is not the home you would have picked, out of the six. But somebody here wants his breakfast, and it is turning out fine."
+  :annex   => "A little later, in the garden, there is somebody at your elbow. “You look miles away,” says Josie. “Did you sleep?” On and off, you tell her. You say you had some people to see."
 }
 
 // This ends a morning once all six have been found.
