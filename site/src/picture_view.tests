@@ -260,3 +260,20 @@ test "as the light comes on in the narrowboat, no name is written over Anselm" {
     }
   }
 }
+
+test "at Gasworks Terrace, Mam is beside you at the back door when the morning has ended" {
+  set_time_limit(2m)
+  tab = open_still_tab()
+  tab.set_frame_rate(1)
+  reach_morning(tab, :terrace)
+  tab.click("Go down and have your hair done")
+  tab.click("Melt a hole in the frost with Col")
+  wait(1s)
+  expect looks_like(color_on(tab, way_to(:terrace), :terrace, Point(1.9, 0.9, z: 2.5)), 0xd6382b)
+  expect looks_like(color_on(tab, way_to(:terrace), :terrace, Point(2.85, 0.5, z: 2.45)), 0x5f86c0)
+
+  wait(14s)
+  expect looks_like(color_on(tab, way_to(:terrace), :terrace, Point(4.9, 3.9, z: 0.55)), 0xd6382b)
+  expect looks_like(color_on(tab, way_to(:terrace), :terrace, Point(5.5, 3.25, z: 0.8)), 0x4f7f8c)
+  expect tab.has_text(css(".closing"), "Mam catches you at the back door")
+}
