@@ -6,9 +6,6 @@ import ./picture/motion { Cue, Motion }
 import ./plans/geometry { Area }
 import ./tale
 
-// A hidden tab gets no frames, so a longer gap than this counts as a pause.
-const longest_frame_seconds = 0.5
-
 live cue = Cue { night: tale.tonight, held: tale.held, today: tale.today }
 
 live description = match tale.today {
@@ -28,12 +25,8 @@ fn animate(canvas: HTMLCanvasElement) {
   var moving = Motion(), last_frame = await Window.next_frame()
   loop {
     now = await Window.next_frame()
-    if Window.matches_media("(prefers-reduced-motion: reduce)") {
-      moving.skip_ahead(@cue)
-    } else {
-      moving.advance(@cue, min((now - last_frame) / 1000.0, longest_frame_seconds))
-    }
-
+    is_still = Window.matches_media("(prefers-reduced-motion: reduce)")
+    moving.next_frame(@cue, (now - last_frame) / 1000.0, is_still)
     last_frame = now
     area = wipe(canvas, pen)
     if moving.light() < 1.0 { dark.paint(pen, area, tale.tonight, moving) }

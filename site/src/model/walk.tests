@@ -58,18 +58,23 @@ fn room_of(home: Home, figure: Solid) -> Text {
   plan_of(home).rooms.first_where(room => room.area.has(figure.area.center()))?.name else "outside"
 }
 
+// The player's room and who is in it, as `gathering` words them.
+pub fn gathered(home: Home, standing: [Solid]) -> Text {
+  room = room_of(home, standing[0])
+  var names = List<Text>()
+  for figure in standing {
+    if figure.shape is :actor(actor) and room_of(home, figure) == room {
+      names.push(actor.figure.name)
+    }
+  }
+
+  "{room}: {names.join(", ")}"
+}
+
 test "in each scene, the player is in the room and with the people that the prose says" {
   var today = morning_in(each(Home.all))
   for _ in 0..each(0..=2) { today.spend(each(Pastime.all)) }
 
   standing = figures(today, F64(today.spent.size))
-  room = room_of(today.home, standing[0])
-  var names = List<Text>()
-  for figure in standing {
-    if figure.shape is :actor(actor) and room_of(today.home, figure) == room {
-      names.push(actor.figure.name)
-    }
-  }
-
-  expect "{room}: {names.join(", ")}" == gathering(today.home, today.spent.last())
+  expect gathered(today.home, standing) == gathering(today.home, today.spent.last())
 }

@@ -15,6 +15,9 @@ import ./easing { eased, mix, progress }
 const erasing_starts = 1.2
 const erasing_ends = 3.8
 
+// A hidden tab gets no frames, so a longer gap than this counts as a pause.
+const longest_frame_seconds = 0.5
+
 // Every animation is over in this many seconds.
 const long_enough = 60.0
 
@@ -35,7 +38,12 @@ pub type Motion {
 
 pub fn Motion.new() -> Motion { Motion {} }
 
-pub fn Motion.advance(edit self, cue: Cue, seconds: F64) {
+// `gap` is the number of seconds since the last frame.
+pub fn Motion.next_frame(edit self, cue: Cue, gap: F64, is_still: Bool) {
+  if is_still { @skip_ahead(cue) } else { @advance(cue, min(gap, longest_frame_seconds)) }
+}
+
+fn Motion.advance(edit self, cue: Cue, seconds: F64) {
   night = cue.night
   while @step_times.size < night.steps.size { @step_times.push(@seconds) }
   @seconds += seconds
