@@ -223,28 +223,38 @@ fn chest(standing: Solid, figure: Figure) -> Point {
   standing.area.center().at_height(feet + figure.height * 0.55)
 }
 
-test "in every pastime, each person can be seen where the scene puts them" {
-  set_time_limit(4m)
+// Those in a scene who can't be seen on the canvas.
+fn missing_from(tab: BrowserTab, today: Morning, scene: Int) -> List<Text> {
+  var missing = List<Text>()
+  for standing in walk.figures(today, F64(scene)) {
+    :actor(actor) = standing.shape else panic("a figure is an actor")
+    seen = color_on(tab, way_to(today.home), today.home, chest(standing, actor.figure))
+    if not looks_like(seen, actor.figure.clothes) { missing.push(actor.figure.name) }
+  }
+
+  missing
+}
+
+test "in every pastime and ending, each person can be seen where the scene puts them" {
+  set_time_limit(8m)
   (home, pastimes) =
     (each(Home.all), each([Pastime.lingering, :breakfast], [:breakfast, :outdoors]))
   tab = open_still_tab()
   tab.set_frame_rate(1)
   reach_morning(tab, home)
-  var today = morning_in(home), hidden = List<Text>()
+  var today = morning_in(home)
   for pastime in pastimes {
     today.spend(pastime)
     tab.click(mornings.invitation(home, pastime))
     wait(1s)
-    for standing in walk.figures(today, F64(today.spent.size)) {
-      :actor(actor) = standing.shape else panic("a figure is an actor")
-      seen = color_on(tab, way_to(home), home, chest(standing, actor.figure))
-      if not looks_like(seen, actor.figure.clothes) {
-        hidden.push("{actor.figure.name}, {pastime.name}")
-      }
-    }
+    expect missing_from(tab, today, today.spent.size) == []
   }
 
-  expect hidden == []
+  wait(14s)
+  expect missing_from(tab, today, 3) == []
+  if home == :avenue {
+    expect missing_from(tab, today, 2) == ["you", "Anselm", "Josie"]
+  }
 }
 
 test "as the light comes on in the narrowboat, no name is written over Anselm" {
@@ -274,6 +284,24 @@ test "at Gasworks Terrace, Mam is beside you at the back door when the morning h
 
   wait(14s)
   expect looks_like(color_on(tab, way_to(:terrace), :terrace, Point(4.9, 3.9, z: 0.55)), 0xd6382b)
-  expect looks_like(color_on(tab, way_to(:terrace), :terrace, Point(5.5, 3.25, z: 0.8)), 0x4f7f8c)
+  expect looks_like(color_on(tab, way_to(:terrace), :terrace, Point(5.4, 3.1, z: 0.8)), 0x4f7f8c)
   expect tab.has_text(css(".closing"), "Mam catches you at the back door")
+}
+
+test "with motion, Josie comes out to you in the garden after the frogspawn" {
+  set_time_limit(2m)
+  tab = wake()
+  reach_morning(tab, :annex)
+  tab.set_frame_rate(2)
+  tab.click("Tell Kit the quilt")
+  tab.click("Inspect the frogspawn")
+  (indoors, beside_you) = (Point(1.2, 1.1, z: 1.55), Point(6, 5.1, z: 0.9))
+  wait(9s)
+  expect looks_like(color_on(tab, way_to(:annex), :annex, Point(6.2, 4.8, z: 0.8)), 0xd6382b)
+  expect looks_like(color_on(tab, way_to(:annex), :annex, indoors), 0x3f8a6c)
+
+  wait(6s)
+  expect looks_like(color_on(tab, way_to(:annex), :annex, Point(5.2, 6, z: 0.8)), 0xd6382b)
+  expect looks_like(color_on(tab, way_to(:annex), :annex, beside_you), 0x3f8a6c)
+  expect not looks_like(color_on(tab, way_to(:annex), :annex, indoors), 0x3f8a6c)
 }

@@ -4,18 +4,25 @@ import ../picture/easing { progress }
 import ../plans/geometry { Area, Point }
 import ../plans/survey { plan_of }
 import ./solid { Solid }
-import ./staging { Figure, Scene, company, scene, you }
+import ./staging { Figure, Scene, company, ending, scene, you }
 
 const meters_a_second = 2.6
 const shortest_walk_seconds = 1.6
+
+// Once the morning is spent, the player may still be two walks from its second pastime. With each
+// walk kept this short, that scene stands for at least three seconds before the ending begins, and
+// the ending is reached within fifteen.
+const longest_late_walk_seconds = 3.5
+const seconds_before_ending = 10.0
 
 // A figure's box starts this far above its feet, so that it clears the stairs that it's on.
 pub const ankle_height = 0.3
 
 pub data Actor { figure: Figure, opacity: F64 }
 
-// The morning's first scene is number 0, and each pastime adds one.
+// The morning's first scene is number 0, each pastime adds one, and the ending comes last.
 fn scene_number(today: Morning, number: Int) -> Scene {
+  if number > today.spent.size { return ending(today.home) }
   scene(today.home, if number == 0 { none } else { today.spent[number - 1] })
 }
 
@@ -48,16 +55,22 @@ fn point_along(points: [Point], part: F64) -> Point {
   points[points.size - 1]
 }
 
-// `walked` counts scenes, so 1.5 is halfway from the first pastime to the second.
-pub fn walk_on(today: Morning, walked: F64, seconds: F64) -> F64 {
+// `walked` counts scenes, so 1.5 is halfway from the first pastime to the second. `since_spent` is
+// the number of seconds since the second was chosen, or 0 if it hasn't been.
+pub fn walk_on(today: Morning, walked: F64, seconds: F64, since_spent: F64) -> F64 {
+  goal = today.spent.size + if since_spent <= seconds_before_ending { 0 } else { 1 }
+
+  // The ending doesn't wait for a tab that was hidden.
+  if since_spent >= seconds_before_ending + longest_late_walk_seconds { return F64(goal) }
   from = walked.floor().to_int_clamped()
-  if from >= today.spent.size { return walked }
-  whole_walk = max(shortest_walk_seconds, length(path(today, from)) / meters_a_second)
+  if from >= goal { return walked }
+  stroll = max(shortest_walk_seconds, length(path(today, from)) / meters_a_second)
+  whole_walk = if today.is_over() { min(stroll, longest_late_walk_seconds) } else { stroll }
   needed = (F64(from + 1) - walked) * whole_walk
   if seconds < needed {
     walked + seconds / whole_walk
   } else {
-    walk_on(today, F64(from + 1), seconds - needed)
+    walk_on(today, F64(from + 1), seconds - needed, since_spent)
   }
 }
 
@@ -73,10 +86,11 @@ pub fn figures(today: Morning, walked: F64) -> List<Solid> {
 
   var solids: List<Solid> = [stand(today, you(today.home), here, 1.0)]
   for index, figure in company(today.home) {
-    before = scene_number(today, from).places[index]
-    after = scene_number(today, walked.ceil().to_int_clamped()).places[index]
+    before = scene_number(today, from).places.get(index)
+    after = scene_number(today, walked.ceil().to_int_clamped()).places.get(index)
+    place = (if part < 0.5 { before } else { after }) else continue
     opacity = if before == after { 1.0 } else { progress((part - 0.5).abs(), 0.05, 0.35) }
-    solids.push(stand(today, figure, if part < 0.5 { before } else { after }, opacity))
+    solids.push(stand(today, figure, place, opacity))
   }
 
   solids

@@ -15,19 +15,19 @@ test "whatever the morning is spent on, nobody goes through a wall, the furnitur
     walls + drawn.pieces.filter(piece => piece.kind != :rug).map(piece => piece.area) + [drawn.bed]
 
   var walked = 0.0
-  for _ in 0..400 {
+  for frame in 0..600 {
     for figure in figures(today, walked) {
       expect obstacles.first_where(obstacle => obstacle.overlaps(figure.area)) is none
     }
 
     height = figures(today, walked)[0].bottom
-    walked = walk_on(today, walked, 0.05)
+    walked = walk_on(today, walked, 0.035, if today.is_over() { 0.035 * F64(frame) } else { 0.0 })
     expect (figures(today, walked)[0].bottom - height).abs() < 0.16
   }
 
-  expect walked == F64(today.spent.size)
+  expect walked == if today.is_over() { 3.0 } else { 1.0 }
   goal = scene(today.home, today.spent.last()).route.last() else panic("every pastime has a route")
-  expect figures(today, walked)[0].area.has(goal)
+  expect figures(today, F64(today.spent.size))[0].area.has(goal)
 }
 
 // Where the prose has the player in each scene, and who is in the room.

@@ -33,6 +33,8 @@ pub type Motion {
   // When each of the night's steps was first seen.
   step_times: List<F64> = [],
   since_light: F64 = 0.0,
+  // The ending is due by the clock, so this counts pauses, and runs even in a still picture.
+  since_spent: F64 = 0.0,
   brightness: List<F64> = List.filled(Home.all.size, 0.0),
 }
 
@@ -40,6 +42,7 @@ pub fn Motion.new() -> Motion { Motion {} }
 
 // `gap` is the number of seconds since the last frame.
 pub fn Motion.next_frame(edit self, cue: Cue, gap: F64, is_still: Bool) {
+  if cue.today is some(today) and today.is_over() { @since_spent += gap }
   if is_still { @skip_ahead(cue) } else { @advance(cue, min(gap, longest_frame_seconds)) }
 }
 
@@ -49,7 +52,7 @@ fn Motion.advance(edit self, cue: Cue, seconds: F64) {
   @seconds += seconds
   if cue.today is some(today) {
     @since_light += seconds
-    @walked = walk_on(today, @walked, seconds)
+    @walked = walk_on(today, @walked, seconds, @since_spent)
   }
 
   for home in Home.all {

@@ -53,9 +53,10 @@ fn covered_by_names(camera: Camera, standing: [Solid]) -> List<Text> {
 
 test "in every scene, and at every size that has names, no name covers another figure or its name" {
   var today = morning_in(each(Home.all))
-  for _ in 0..each(0..=1) { today.spend(each(Pastime.all)) }
-
-  standing = walk.figures(today, F64(today.spent.size))
+  first = each(Pastime.all)
+  today.spend(first)
+  today.spend(if first == :outdoors { :breakfast } else { :outdoors })
+  standing = walk.figures(today, each(0.0, 1.0, 2.0, 3.0))
   pose = Pose { pivot: Point(0, 0), degrees: 45, tilt: 1, rise: 1 }
   for tenths in 1..2000 {
     camera = Camera { pose, origin: Point(0, 0), scale: F64(tenths) / 10.0 }
