@@ -282,3 +282,31 @@ test "on a phone, an answer is shown from its start when a home is held in mind"
   tab.click("Count the stairs")
   expect_in_view(tab, "#step-0 p", 664)
 }
+
+// The picture, the line under the title, and the first line of these paragraphs, in a story that
+// has room for four lines of 21.1 pixels between its faded edges.
+fn expect_all_in_view(tab: BrowserTab, paragraphs: Str, height: Int) {
+  wait(2s)
+  (status, plans) = (tab.bounding_box(role(:status)), tab.bounding_box(css("canvas")))
+  (story, words) = (tab.bounding_box(css("#story")), tab.bounding_boxes(css(paragraphs))[0])
+  expect 0.0 <= status.y and status.y + status.height <= plans.y + 0.1
+  expect plans.height >= 150.0 and plans.y + plans.height <= story.y
+  expect story.height >= 4.0 * 21.1 + 24.0 and story.y + story.height <= F64(height)
+  expect story.y <= words.y and words.y + 21.1 <= story.y + story.height - 12.0
+}
+
+test "on a short phone, the whole picture, the count and the answer stay in view together" {
+  (width, height) = each((375, 553), (320, 568))
+  tab = wake()
+  tab.resize(width, height)
+  tab.set_reduced_motion(true)
+  tab.click("Remember Larch Avenue")
+  tab.click("Count the stairs")
+  expect tab.texts(role(:status)) == ["Four homes are still standing."]
+  expect_all_in_view(tab, "#step-0 p", height)
+
+  tab.scroll_by(css(".senses"), 0, 500)
+  expect_all_in_view(tab, "#step-0 p", height)
+  kit = tab.bounding_box("Call Kit")
+  expect kit.y + kit.height <= F64(height)
+}
