@@ -1,6 +1,6 @@
 import test_tabs { BrowserTab, css, open_tab, role, wait }
 import ./homes { Home }
-import ./morning { way_to }
+import ./morning { Pastime, way_to }
 import ./mornings
 
 with test_tabs
@@ -230,6 +230,8 @@ test "on a phone that's held sideways, the plans are in view as one of them is e
 const windows = [
   (320, 568),
   (375, 553),
+  (390, 672),
+  (390, 673),
   (568, 320),
   (640, 360),
   (844, 390),
@@ -239,17 +241,28 @@ const windows = [
   (768, 1024),
 ]
 
-fn expect_in_view(tab: BrowserTab, paragraphs: Str, height: Int) {
+// A line of the story on a phone, and the two faded edges that it's read between, in pixels.
+const line_height = 21.1
+const faded_edges = 33.6
+
+// The line under the title, the whole picture, the first line of these paragraphs and the choices.
+pub fn expect_in_view(tab: BrowserTab, paragraphs: Str, height: Int) {
   wait(2s)
-  (plans, words) = (tab.bounding_box(css("canvas")), tab.bounding_boxes(css(paragraphs))[0])
-  (first_line, choices) = (words.y + 20.0, tab.bounding_box(css("#choices")))
-  expect 0.0 < plans.y + plans.height / 2.0 < F64(height)
-  expect max(0.0, tab.bounding_box(css("#story")).y) <= words.y
-  expect first_line < min(choices.y, F64(height))
+  (status, plans) = (tab.bounding_box(role(:status)), tab.bounding_box(css("canvas")))
+  expect 0.0 <= status.y and status.y + status.height <= plans.y + 0.1
+  expect plans.height >= 150.0 and plans.y + plans.height <= F64(height)
+
+  (story, words) = (tab.bounding_box(css("#story")), tab.bounding_boxes(css(paragraphs))[0])
+  choices = tab.bounding_box(css("#choices"))
+  expect 0.0 <= story.y <= words.y and words.y + line_height < choices.y
+  expect choices.y + choices.height <= F64(height)
+
+  // The smallest sideways phone has never had room for four lines.
+  expect story.height >= 4.0 * line_height + faded_edges or height == 320
   expect not tab.overflows_horizontally(css("html, button"))
 }
 
-test "in a window of any shape, most of the picture and the start of each passage are in view" {
+test "in a window of any shape, the whole picture and the start of each passage are in view" {
   set_time_limit(8m)
   (width, height) = each(windows)
   is_holding = each(false, true)
@@ -283,18 +296,6 @@ test "on a phone, an answer is shown from its start when a home is held in mind"
   expect_in_view(tab, "#step-0 p", 664)
 }
 
-// The picture, the line under the title, and the first line of these paragraphs, in a story that
-// has room for four lines of 21.1 pixels between its faded edges.
-fn expect_all_in_view(tab: BrowserTab, paragraphs: Str, height: Int) {
-  wait(2s)
-  (status, plans) = (tab.bounding_box(role(:status)), tab.bounding_box(css("canvas")))
-  (story, words) = (tab.bounding_box(css("#story")), tab.bounding_boxes(css(paragraphs))[0])
-  expect 0.0 <= status.y and status.y + status.height <= plans.y + 0.1
-  expect plans.height >= 150.0 and plans.y + plans.height <= story.y
-  expect story.height >= 4.0 * 21.1 + 24.0 and story.y + story.height <= F64(height)
-  expect story.y <= words.y and words.y + 21.1 <= story.y + story.height - 12.0
-}
-
 test "on a short phone, the whole picture, the count and the answer stay in view together" {
   (width, height) = each((375, 553), (320, 568))
   tab = wake()
@@ -303,10 +304,44 @@ test "on a short phone, the whole picture, the count and the answer stay in view
   tab.click("Remember Larch Avenue")
   tab.click("Count the stairs")
   expect tab.texts(role(:status)) == ["Four homes are still standing."]
-  expect_all_in_view(tab, "#step-0 p", height)
+  expect_in_view(tab, "#step-0 p", height)
 
   tab.scroll_by(css(".senses"), 0, 500)
-  expect_all_in_view(tab, "#step-0 p", height)
+  expect_in_view(tab, "#step-0 p", height)
   kit = tab.bounding_box("Call Kit")
   expect kit.y + kit.height <= F64(height)
+}
+
+test "on a short phone, each home's hints, morning and ending leave everything in view" {
+  set_time_limit(8m)
+  ((width, height), home) = (each((375, 553), (320, 568)), each(Home.all))
+  tab = wake()
+  tab.resize(width, height)
+  tab.set_reduced_motion(true)
+  tab.click("Remember {home.title}")
+  expect_in_view(tab, "#recollection p", height)
+  for index, reach in way_to(home) {
+    tab.click(telling.label(reach))
+    expect_in_view(tab, "#step-{index} p", height)
+  }
+
+  wait(4s)
+  expect_in_view(tab, "#morning p", height)
+  for pastime in [Pastime.breakfast, :lingering] {
+    tab.click(mornings.invitation(home, pastime))
+    expect_in_view(tab, "#pastime-{pastime.name} p", height)
+  }
+}
+
+test "on a short phone, letting go of a home goes back to the start of the newest passage" {
+  tab = wake()
+  tab.resize(375, 553)
+  tab.set_reduced_motion(true)
+  tab.click("Count the stairs")
+  for _ in 0..2 {
+    tab.click("Remember Larch Avenue")
+    wait(1s)
+  }
+
+  expect_in_view(tab, "#step-0 p", 553)
 }
