@@ -126,6 +126,21 @@ h1 { margin: 0; font-size: 1.7rem; font-weight: 400; letter-spacing: 0.01em }
   #choices { font-size: 0.87rem }
 }
 
+/* On a short phone the choices are packed closer, so that the page itself needn't scroll. */
+@media (max-width: 52rem) and (min-height: 34.01rem) and (max-height: 42rem),
+  (max-height: 34rem) and (orientation: portrait) {
+  main { grid-template-rows: minmax(min-content, 41fr) minmax(0, 59fr); min-height: 34.25rem }
+
+  .stage .picture { min-height: 150px }
+  .tale { padding-bottom: 0.3rem }
+  .passage { scroll-margin: 0.5rem }
+
+  #story { mask-image: linear-gradient(transparent, #000 0.5rem, #000 calc(100% - 0.5rem), transparent) }
+  #choices .aside { margin: 0.1rem 0 }
+  #choices .senses, #choices .names, #choices .pastimes { gap: 0.15rem }
+  #choices button { min-height: 1.9rem }
+}
+
 /* A short window has no room to stack them, and the picture would be scrolled out of sight. */
 @media (max-height: 34rem) and (orientation: landscape) {
   main { grid-template: minmax(0, 1fr) / repeat(2, minmax(0, 1fr)); min-height: 20rem }

@@ -241,9 +241,9 @@ const windows = [
   (768, 1024),
 ]
 
-// A line of the story on a phone, and the two faded edges that it's read between, in pixels.
+// A line of the story on a phone, and the padding that it's read between, in pixels.
 const line_height = 21.1
-const faded_edges = 33.6
+const story_padding = 33.6
 
 // The line under the title, the whole picture, the first line of these paragraphs and the choices.
 pub fn expect_in_view(tab: BrowserTab, paragraphs: Str, height: Int) {
@@ -258,7 +258,7 @@ pub fn expect_in_view(tab: BrowserTab, paragraphs: Str, height: Int) {
   expect choices.y + choices.height <= F64(height)
 
   // The smallest sideways phone has never had room for four lines.
-  expect story.height >= 4.0 * line_height + faded_edges or height == 320
+  expect story.height >= 4.0 * line_height + story_padding or height == 320
   expect not tab.overflows_horizontally(css("html, button"))
 }
 

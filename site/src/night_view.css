@@ -4,6 +4,7 @@
 .senses, .names { display: grid; gap: 0.35rem }
 .senses { grid-template-columns: 1fr 1fr }
 .names { grid-template-columns: repeat(6, 1fr); font-size: 0.93em }
+.names small { white-space: nowrap }
 
 #recollection { padding-left: 0.9rem; border-left: 1px solid; font-size: 0.97rem; animation-duration: 0.4s }
 #recollection h2 { color: inherit }

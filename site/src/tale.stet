@@ -16,19 +16,22 @@ pub var nights_slept = 0
 pub live held = if @chosen is some(home) and @tonight.possible.has(home) { @chosen } else { none }
 var chosen: Home? = none
 
+live last_answer =
+  if @tonight.steps.is_empty() { "waking" } else { "step-{@tonight.steps.size - 1}" }
+
 pub fn dare(reach: Reach) {
   if not bookmark.dare(reach) { return }
   chimes.ring(@tonight.possible)
 
   // The button that was pressed is now disabled, and can't keep the focus.
   Window.focus("choices")
-  turn_to("step-{@tonight.steps.size - 1}")
+  turn_to(@last_answer)
 }
 
 // Holds a home in mind, or lets go of it if it's held already.
 pub fn hold(home: Home) {
   @chosen = if @chosen == home { none } else { home }
-  if @chosen is not none { turn_to("recollection") }
+  turn_to(if @chosen is none { @last_answer } else { "recollection" })
 }
 
 task bring_the_light {
