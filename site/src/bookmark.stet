@@ -1,7 +1,7 @@
 // Where the page has got to in the story. Only a var's own file can replace it, so this one is kept
 // apart from the handlers, and each function here says all that it does to the night and the
 // morning. The claims in app.stet say who may start over. Put nothing else in this file.
-import ./homes { Reach }
+import ./homes { Home, Reach }
 import ./morning { Pastime }
 import ./night { after_daring }
 import ./story { Story }
@@ -15,6 +15,13 @@ pub fn dare(reach: Reach) -> Bool {
   claim identical(@so_far.today, before.today)
 
   @so_far.dare(reach)
+}
+
+pub fn hold(home: Home) {
+  spec before = old @so_far
+  claim identical(@so_far.tonight, before.tonight) and identical(@so_far.today, before.today)
+
+  @so_far.hold(home)
 }
 
 pub fn turn_on_light() {

@@ -1,10 +1,19 @@
 // The rules that join a night to its morning.
-import ./homes { Reach }
+import ./homes { Home, Reach }
 import ./morning { Morning, Pastime }
 import ./night { Night }
 
 // One night, and its morning once the light has come on.
-pub type Story { pub readonly tonight: Night, pub readonly today: Morning? }
+pub type Story {
+  pub readonly tonight: Night,
+  pub readonly today: Morning?,
+  // The home that the player is holding in mind. It has no say in the tale's answers.
+  pub readonly held: Home? = none,
+  // Whether that home was taken up since the last answer.
+  pub readonly is_recalling: Bool = false,
+}
+  // A home is only held in the dark, and while it stands.
+  claim if @held is some(home) { @today is none and @tonight.possible.has(home) }
   // The light is only ever on in the one home that's left.
   claim if @today is some(today) { @tonight.possible == [today.home] }
   // Whatever is done to a story, an eliminated home never returns, and no answer is taken back.
@@ -27,7 +36,7 @@ pub type Story { pub readonly tonight: Night, pub readonly today: Morning? }
   }
 
 pub fn Story.new() -> Story {
-  claim result.tonight.steps.is_empty() and result.today is none
+  claim result.tonight.steps.is_empty() and result.today is none and result.held is none
 
   Story { tonight: Night(), today: none }
 }
@@ -41,13 +50,24 @@ pub fn Story.dare(edit self, reach: Reach) -> Bool {
   claim result == (old @tonight.refusal(reach) is none)
   claim identical(@tonight, night.after_daring(old @tonight, reach))
 
-  @tonight.dare(reach)
+  if not @tonight.dare(reach) { return false }
+  if @held is some(home) and not @tonight.possible.has(home) { @held = none }
+  @is_recalling = false
+  true
+}
+
+// Holds a home in mind, or lets go of it if it's held already.
+pub fn Story.hold(edit self, home: Home) {
+  if @today is not none or not @tonight.possible.has(home) { return }
+  @held = if @held == home { none } else { home }
+  @is_recalling = true
 }
 
 pub fn Story.turn_on_light(edit self) {
   claim (@today is not none) == (@tonight.possible.size == 1)
 
   if @today is none { @today = Morning.after(@tonight) }
+  if @today is not none { @held = none }
 }
 
 pub fn Story.spend(edit self, pastime: Pastime) {

@@ -10,14 +10,19 @@ const wait_for_light = 6s
 
 pub live tonight = bookmark.so_far.tonight
 pub live today = bookmark.so_far.today
+pub live held = bookmark.so_far.held
 pub var nights_slept = 0
 
-// The home that the player is holding in mind. It has no say in the tale's answers.
-pub live held = if @chosen is some(home) and @tonight.possible.has(home) { @chosen } else { none }
-var chosen: Home? = none
-
-live last_answer =
-  if @tonight.steps.is_empty() { "waking" } else { "step-{@tonight.steps.size - 1}" }
+// The id of the passage that was told last.
+live newest_passage = if @today is some(today) {
+  today.spent.last().map(pastime => "pastime-{pastime.name}") else "morning"
+} else if @held is not none and bookmark.so_far.is_recalling {
+  "recollection"
+} else if @tonight.steps.is_empty() {
+  "waking"
+} else {
+  "step-{@tonight.steps.size - 1}"
+}
 
 pub fn dare(reach: Reach) {
   if not bookmark.dare(reach) { return }
@@ -25,13 +30,12 @@ pub fn dare(reach: Reach) {
 
   // The button that was pressed is now disabled, and can't keep the focus.
   Window.focus("choices")
-  turn_to(@last_answer)
+  turn_to_newest()
 }
 
-// Holds a home in mind, or lets go of it if it's held already.
 pub fn hold(home: Home) {
-  @chosen = if @chosen == home { none } else { home }
-  turn_to(if @chosen is none { @last_answer } else { "recollection" })
+  bookmark.hold(home)
+  turn_to_newest()
 }
 
 task bring_the_light {
@@ -40,8 +44,7 @@ task bring_the_light {
   await sleep(wait_for_light)
   bookmark.turn_on_light()
   dawn = @today else panic("this task only runs once the night is settled")
-  @chosen = none
-  turn_to("morning")
+  turn_to_newest()
   chimes.ring_in_morning(dawn.home)
   album.keep(dawn.home)
 }
@@ -49,21 +52,20 @@ task bring_the_light {
 pub fn spend(pastime: Pastime) {
   bookmark.spend(pastime)
   Window.focus("choices")
-  turn_to("pastime-{pastime.name}")
+  turn_to_newest()
 }
 
 pub fn sleep_again() {
   bookmark.start_over()
-  @chosen = none
   @nights_slept += 1
   Window.focus("choices")
-  turn_to("waking")
+  turn_to_newest()
 }
 
 // A passage may be taller than the space for it, so it's always brought in by its top.
-action turn_to(passage: Text) {
+action turn_to_newest() {
   restart if running
 
   await next_draw()
-  Window.scroll_to(passage)
+  Window.scroll_to(@newest_passage)
 }
