@@ -6,6 +6,7 @@ limits site
   // The page has one story, so no handler or view can make a fresh night to show in its place.
   only site/src/bookmark may use site/src/story.Story.new
   only site/src/story may use site/src/night.Night.new
+  only site/src/story may use site/src/night.Night.replay
   // Its five functions have claims about what they do to the story, and a sixth would need its own.
   only site/src/bookmark may use site/src/bookmark.stet except site/src/bookmark.so_far, site/src/bookmark.dare, site/src/bookmark.hold, site/src/bookmark.turn_on_light, site/src/bookmark.spend, site/src/bookmark.start_over
 

@@ -25,6 +25,7 @@ pub table Name | spoken: Str {
 }
 
 pub type Reach = sense(Sense) | call(Name)
+pub Reach is Json
 
 pub const all_reaches: List<Reach> =
   Sense.all.map(sense => Reach.sense(sense)) + Name.all.map(name => Reach.call(name))

@@ -1,8 +1,10 @@
 // The rules of the morning that ends a night.
+import json { Json }
 import ./homes { Home }
 import ./night { Night }
 
 pub type Pastime = lingering | breakfast | outdoors
+pub Pastime is Json
 
 // There's always one thing that there wasn't time for.
 const pastimes_in_a_morning = 2

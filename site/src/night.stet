@@ -185,6 +185,30 @@ pub spec fn after_daring(night: Night, reach: Reach) -> Night {
   later
 }
 
+// The night that these reaches make from a new one, or none if one of them would be refused.
+pub spec fn played(reaches: [Reach]) -> Night? {
+  last = reaches.last() else return Night()
+  before = try played(reaches[..reaches.size - 1])
+  if before.refusal(last) is none { after_daring(before, last) } else { none }
+}
+
+pub fn Night.reaches(self) -> List<Reach> { @steps.map(step => step.reach) }
+
+pub fn Night.replay(reaches: [Reach]) -> Night? {
+  claim identical(result, played(reaches))
+  claim if result is some(night) { night.reaches() == reaches }
+
+  var replayed: Night? = Night()
+  for at, reach in reaches {
+    invariant identical(replayed, played(reaches[..at]))
+    invariant if replayed is some(night) { night.reaches() == reaches[..at] }
+
+    if edit replayed is some(night) and not night.dare(reach) { replayed = none }
+  }
+
+  replayed
+}
+
 // Nobody is left in the dark with nothing to try, and nothing can be tried once the light is on.
 pub proof fn is_never_stuck(night: Night) {
   claim if night.settled() is none {

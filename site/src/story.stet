@@ -1,4 +1,5 @@
 // The rules that join a night to its morning.
+import json { Json }
 import ./homes { Home, Reach }
 import ./morning { Morning, Pastime }
 import ./night { Night }
@@ -12,6 +13,8 @@ pub type Story {
   // Whether that home was taken up since the last answer.
   pub readonly is_recalling: Bool = false,
 }
+  // Every answer is the one that the tale gives to those reaches, in that order.
+  claim identical(night.played(@tonight.reaches()), some(@tonight))
   // A home is only held in the dark, and while it stands.
   claim if @held is some(home) { @today is none and @tonight.possible.has(home) }
   // The light is only ever on in the one home that's left.
@@ -77,4 +80,52 @@ pub fn Story.spend(edit self, pastime: Pastime) {
   }
 
   if edit @today is some(today) { today.spend(pastime) }
+}
+
+// What the player has done, which is all that's saved of a story. The answers are worked out again.
+pub data Moves {
+  reaches: List<Reach>,
+  is_light: Bool,
+  pastimes: List<Pastime>,
+  held: Home?,
+  is_recalling: Bool,
+}
+
+pub Moves is Json { is_saved = true }
+
+pub fn Story.moves(self) -> Moves {
+  Moves {
+    reaches: @tonight.reaches(),
+    is_light: @today is not none,
+    pastimes: @today?.spent else [],
+    held: @held,
+    is_recalling: @is_recalling,
+  }
+}
+
+// The story that these moves make, or none if the rules couldn't have produced them.
+pub fn Story.replay(moves: Moves) -> Story? {
+  claim if result is some(story) { story.moves() == moves }
+  claim every story: Story {
+    if story.moves() == moves { identical(result, some(story)) }
+  }
+
+  var story = Story { tonight: try Night.replay(moves.reaches), today: none }
+  if moves.is_light { story.turn_on_light() }
+  spec at_dawn = story
+  for at, pastime in moves.pastimes {
+    invariant identical(story.tonight, at_dawn.tonight) and story.held is none
+    invariant (story.today is none) == (at_dawn.today is none)
+    invariant every morning: Morning {
+      if morning.spent == moves.pastimes and story.today is some(today) {
+        today.spent == moves.pastimes[..at]
+      }
+    }
+
+    story.spend(pastime)
+  }
+
+  if moves.held is some(home) { story.hold(home) }
+  story.is_recalling = moves.is_recalling
+  if story.moves() == moves { story } else { none }
 }
