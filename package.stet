@@ -4,7 +4,9 @@ stet 56 sha384:658c0ceddce032c2ec93ad0d6c2df790ca35b82e3f3ce2910de0543e517042ed5
 limits site
   may connect to self
   // The page has one story, so no handler or view can make a fresh night to show in its place.
-  only site/src/bookmark may use site/src/story.Story.new
+  only site/src/bookmark, site/src/diary may use site/src/story.Story.new
+  only site/src/diary may use site/src/story.Story.replay
+  only site/src/bookmark may use site/src/diary.stet
   only site/src/story may use site/src/night.Night.new
   only site/src/story may use site/src/night.Night.replay
   // Its five functions have claims about what they do to the story, and a sixth would need its own.

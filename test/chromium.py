@@ -55,8 +55,8 @@ class Tab:
         self.run(f"document.querySelector('[aria-label={json.dumps(label)}]').click()")
 
     def visit(self):
-        """Loads the page afresh."""
-        self.run("document.body.replaceChildren()")
+        """Loads the page afresh, without the night that this tab has saved."""
+        self.run("(location.origin == 'null' || sessionStorage.clear(), document.body.replaceChildren())")
         self.call("Page.navigate", url=self.url)
         self.wait_for("main")
 

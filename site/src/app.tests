@@ -17,7 +17,7 @@ pub fn reach_morning(tab: BrowserTab, home: Home) {
   wait(6s)
 }
 
-fn standing(tab: BrowserTab) -> List<Text> { tab.texts(css(".homes li:not(.erased) .age")) }
+pub fn standing(tab: BrowserTab) -> List<Text> { tab.texts(css(".homes li:not(.erased) .age")) }
 
 test "the night begins with all six homes, and nothing yet felt" {
   tab = wake()
@@ -161,7 +161,7 @@ test "a home that was held and lost isn't still held on the next night" {
   expect_new_night(tab)
 }
 
-fn expect_new_night(tab: BrowserTab) {
+pub fn expect_new_night(tab: BrowserTab) {
   wait(10s)
   expect standing(tab).size == 6 and tab.count(css("#choices button:enabled")) == 14
   expect tab.count(css(".sensation, .morning, #recollection")) == 0

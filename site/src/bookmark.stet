@@ -1,27 +1,34 @@
 // Where the page has got to in the story. Only a var's own file can replace it, so this one is kept
 // apart from the handlers, and each function here says all that it does to the night and the
-// morning. The claims in app.stet say who may start over. Put nothing else in this file.
+// morning, and that the diary is given the outcome. The claims in app.stet say who may start over.
+// Put nothing else in this file.
+import ./diary
 import ./homes { Home, Reach }
 import ./morning { Pastime }
 import ./night { after_daring }
 import ./story { Story }
 
-pub var so_far = Story()
+pub var so_far = diary.resume()
 
 pub fn dare(reach: Reach) -> Bool {
   spec before = old @so_far
   claim result == (before.tonight.refusal(reach) is none)
   claim identical(@so_far.tonight, after_daring(before.tonight, reach))
   claim identical(@so_far.today, before.today)
+  claim last diary.keep(kept) returned _ and identical(kept, @so_far)
 
-  @so_far.dare(reach)
+  is_answered = @so_far.dare(reach)
+  diary.keep(@so_far)
+  is_answered
 }
 
 pub fn hold(home: Home) {
   spec before = old @so_far
   claim identical(@so_far.tonight, before.tonight) and identical(@so_far.today, before.today)
+  claim last diary.keep(kept) returned _ and identical(kept, @so_far)
 
   @so_far.hold(home)
+  diary.keep(@so_far)
 }
 
 pub fn turn_on_light() {
@@ -36,7 +43,10 @@ pub fn turn_on_light() {
     }
   }
 
+  claim last diary.keep(kept) returned _ and identical(kept, @so_far)
+
   @so_far.turn_on_light()
+  diary.keep(@so_far)
 }
 
 pub fn spend(pastime: Pastime) {
@@ -48,11 +58,16 @@ pub fn spend(pastime: Pastime) {
       == if earlier.has_time_for(pastime) { earlier.spent + [pastime] } else { earlier.spent }
   }
 
+  claim last diary.keep(kept) returned _ and identical(kept, @so_far)
+
   @so_far.spend(pastime)
+  diary.keep(@so_far)
 }
 
 pub fn start_over() {
   claim @so_far.tonight.steps.is_empty() and @so_far.today is none
+  claim last diary.keep(kept) returned _ and identical(kept, @so_far)
 
   @so_far = Story()
+  diary.keep(@so_far)
 }

@@ -117,6 +117,8 @@ test "in every position the page shows the right homes, answers and hints, which
     }
 
     expect_answers(tab, tonight)
-    if tonight.steps.is_empty() { tab.reload() } else { tab.click("Start another night") }
+
+    // With no answer yet there's nothing to start over, and only the last home to let go of.
+    tab.click(if tonight.steps.is_empty() { "Remember The garden room" } else { "Start another night" })
   }
 }

@@ -8,10 +8,14 @@ import ./morning { Pastime }
 // This leaves time to read the last answer, and to watch the last plan go.
 const wait_for_light = 6s
 
+// After a reload that plan has gone already, and the page has taken some time to load.
+const wait_for_light_after_reload = 3s
+
 pub live tonight = bookmark.so_far.tonight
 pub live today = bookmark.so_far.today
 pub live held = bookmark.so_far.held
 pub var nights_slept = 0
+var has_reached_since_loading = false
 
 // The id of the passage that was told last.
 live newest_passage = if @today is some(today) {
@@ -26,6 +30,7 @@ live newest_passage = if @today is some(today) {
 
 pub fn dare(reach: Reach) {
   if not bookmark.dare(reach) { return }
+  @has_reached_since_loading = true
   chimes.ring(@tonight.possible)
 
   // The button that was pressed is now disabled, and can't keep the focus.
@@ -39,9 +44,9 @@ pub fn hold(home: Home) {
 }
 
 task bring_the_light {
-  run while @tonight.settled() is not none
+  run while @tonight.settled() is not none and @today is none
 
-  await sleep(wait_for_light)
+  await sleep(if @has_reached_since_loading { wait_for_light } else { wait_for_light_after_reload })
   bookmark.turn_on_light()
   dawn = @today else panic("this task only runs once the night is settled")
   turn_to_newest()

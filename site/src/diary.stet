@@ -1,0 +1,38 @@
+// Keeps this tab's story through a reload.
+import json
+import ./story { Moves, Story }
+
+const key = "night"
+
+pub fn resume() -> Story {
+  claim last Storage.get(:session, "night") returned saved and identical(result, story_in(saved))
+
+  story_in(Storage.get(:session, key))
+}
+
+// The story that was saved, or a new one if that isn't a story that could have been played.
+fn story_in(saved: Text?) -> Story {
+  claim every story: Story {
+    if saved is some(text) and json.means(text, story.moves()) { identical(result, story) }
+  }
+
+  claim identical(result, Story()) or (saved is some(text) and json.means(text, result.moves()))
+
+  text = saved else return Story()
+  moves = json.try_decode<Moves>(text) else return Story()
+  Story.replay(moves) else Story()
+}
+
+// If the browser won't save, what it has is out of date, and a reload would bring back an erased
+// home. So that's removed, which works even when its storage is full.
+pub fn keep(story: Story) {
+  claim before Storage.set(_, _, saved) { saved is not none or Storage.set returned false }
+  claim last Storage.set(:session, "night", saved) returned is_saved and match saved {
+    some(text) => is_saved and json.spells(text, story.moves())
+    none => true
+  }
+
+  if not Storage.set(:session, key, json.encode(story.moves())) {
+    _ = Storage.set(:session, key, none)
+  }
+}

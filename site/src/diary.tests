@@ -1,0 +1,141 @@
+import random
+import test_tabs { BrowserTab, css, role, wait }
+import ./app { expect_new_night, reach_morning, standing, wake }
+import ./morning { way_to }
+import ./mornings
+import ./telling
+
+with test_tabs
+
+fn reload(tab: BrowserTab) {
+  tab.reload()
+  tab.set_frame_rate(1)
+}
+
+test "a reload keeps the answers, the homes, the held home and the call" {
+  tab = wake()
+  for label in ["Count the stairs", "Call Mam", "Remember Shingle End"] { tab.click(label) }
+
+  reload(tab)
+  expect tab.texts(css(".sensation"))
+    == [telling.prose(:thirteen_stairs), telling.prose(:silence(:mam))]
+  expect standing(tab) == ["20", "43", "66"]
+  expect tab.texts(css(".homes [aria-pressed=true] .title")) == ["Shingle End"]
+  expect tab.texts(css(".names button:disabled"))
+    == ["Mam not here", "Bernie", "Anselm", "Josie", "Bosun", "Kit not here"]
+}
+
+test "a reload before the light still brings it, and one after it keeps the morning" {
+  set_time_limit(2m)
+  tab = wake()
+  for label in ["Count the stairs", "Pace to the door", "Call Anselm"] { tab.click(label) }
+
+  reload(tab)
+  expect tab.texts(role(:status)) == ["Only one is left."]
+  wait(5s)
+  expect tab.texts(role(:status)) == ["Larch Avenue. You are 43, with Anselm and Josie."]
+  expect tab.texts(css(".found .title")) == ["Larch Avenue"]
+
+  tab.click("Make a Roman")
+  reload(tab)
+  expect tab.texts(css(".morning p"))
+    == [mornings.opening(:avenue), mornings.passage(:avenue, :lingering)]
+  expect tab.is_visible("There is time for one more.") and tab.is_disabled("Make a Roman")
+  tab.click("Try Anselm’s loaf")
+  expect tab.is_visible(mornings.closing(:avenue))
+}
+
+test "the light doesn't come on a second time in a morning that's been reloaded" {
+  tab = wake()
+  reach_morning(tab, :boat)
+  tab.store(:local, "mornings", none)
+  reload(tab)
+  wait(10s)
+  expect tab.is_visible(mornings.opening(:boat)) and tab.count(css(".found")) == 0
+}
+
+test "each tab has its own night, and a new tab starts a new one" {
+  one = wake()
+  one.click("Count the stairs")
+  other = wake()
+  expect standing(other).size == 6
+  other.click("Breathe in")
+  for tab in [one, other] { reload(tab) }
+
+  expect standing(one) == ["7", "20", "43", "66"] and standing(other) == ["7", "20", "43", "84"]
+
+  one.click("Start another night")
+  for tab in [one, other] { reload(tab) }
+
+  expect standing(one).size == 6 and standing(other) == ["7", "20", "43", "84"]
+}
+
+test "after either button that starts another night, a reload doesn't bring the old one back" {
+  set_time_limit(4m)
+  button = each("Start another night", "Sleep, and wake another night")
+  tab = wake()
+  reach_morning(tab, :cottage)
+  tab.click("Make the coffee his way")
+  tab.click("Take Bosun down to the sea")
+  tab.set_storage_full(each(false, true))
+  tab.click(button)
+  reload(tab)
+  expect_new_night(tab)
+}
+
+// The saved form is written out here, so that a change to it shows.
+fn saved_as(reaches: Str, pastimes: Str = "") -> Text {
+  `{"reaches":[`
+    + reaches
+    + `],"is_light":false,"pastimes":[`
+    + pastimes
+    + `],"is_recalling":false}`
+}
+
+test "a saved night that's unreadable or impossible gives way to a new one, and the album stays" {
+  set_time_limit(4m)
+  tab = wake()
+  tab.store(:local, "mornings", `{"mornings":["boat","cottage"]}`)
+  for damaged in [
+    "[castle",
+    "",
+    saved_as(`{"sense":"taste"}`),
+    saved_as(`{"call":"mam"},{"call":"bernie"}`),
+    saved_as(`{"sense":"stairs"}`, pastimes: `"lingering"`),
+  ] {
+    tab.click("Count the stairs")
+    expect tab.stored(:session, key) == saved_as(`{"sense":"stairs"}`)
+    tab.store(:session, key, damaged)
+    reload(tab)
+    expect_new_night(tab)
+    expect tab.texts(css(".tally")) == ["2 of 6 mornings"]
+  }
+}
+
+test "if the browser stops saving, the page plays on, and a reload doesn't go back a step" {
+  tab = wake()
+  tab.click("Count the stairs")
+  tab.set_storage_full(true)
+  tab.click("Call Mam")
+  expect standing(tab) == ["20", "43", "66"]
+  reload(tab)
+  expect_new_night(tab)
+  reach_morning(tab, :boat)
+  expect tab.is_visible(mornings.opening(:boat))
+}
+
+test "wherever random play has got to, a reload shows the same page" {
+  set_time_limit(4m)
+  tab = wake()
+  var rng = random.new(each(1..=3))
+  for _ in 0..12 {
+    buttons = tab.texts(css("#choices button:enabled, .homes button:enabled"))
+    tab.click(
+      css("#choices button:enabled, .homes button:enabled", text: buttons[rng.below(buttons.size)])
+    )
+    wait(6s)
+    before = tab.screen()
+    reload(tab)
+    expect tab.screen() == before
+  }
+}
