@@ -1,7 +1,6 @@
 import random
 import test_tabs { BrowserTab, css, role, wait }
-import ./app { expect_new_night, reach_morning, standing, wake }
-import ./morning { way_to }
+import ./app { expect_in_view, expect_new_night, reach_morning, standing, wake }
 import ./mornings
 import ./telling
 
@@ -138,4 +137,26 @@ test "wherever random play has got to, a reload shows the same page" {
     reload(tab)
     expect tab.screen() == before
   }
+}
+
+test "on a short phone, a reload opens at the newest passage" {
+  set_time_limit(2m)
+  tab = wake()
+  tab.resize(375, 553)
+  tab.set_reduced_motion(true)
+  for (label, newest) in [
+    ("Count the stairs", "#step-0 p"),
+    ("Remember Larch Avenue", "#recollection p"),
+    ("Pace to the door", "#step-1 p"),
+    ("Call Anselm", "#step-2 p"),
+  ] {
+    tab.click(label)
+    reload(tab)
+    expect_in_view(tab, newest, 553)
+  }
+
+  wait(4s)
+  tab.click("Make a Roman")
+  reload(tab)
+  expect_in_view(tab, "#pastime-lingering p", 553)
 }

@@ -119,6 +119,8 @@ test "in every position the page shows the right homes, answers and hints, which
     expect_answers(tab, tonight)
 
     // With no answer yet there's nothing to start over, and only the last home to let go of.
-    tab.click(if tonight.steps.is_empty() { "Remember The garden room" } else { "Start another night" })
+    tab.click(
+      if tonight.steps.is_empty() { "Remember The garden room" } else { "Start another night" }
+    )
   }
 }

@@ -22,7 +22,7 @@ pub view Picture() {
 
 fn animate(canvas: HTMLCanvasElement) {
   pen = canvas.get_context("2d") else return
-  var moving = Motion(), last_frame = await Window.next_frame()
+  var moving = Motion(@cue), last_frame = await Window.next_frame()
   loop {
     now = await Window.next_frame()
     is_still = Window.matches_media("(prefers-reduced-motion: reduce)")

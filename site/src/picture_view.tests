@@ -29,7 +29,7 @@ fn canvas_of(tab: BrowserTab) -> Area {
 }
 
 fn still_camera(canvas: Area, cue: Cue, home: Home) -> Camera {
-  var still = Motion()
+  var still = Motion(cue)
   still.skip_ahead(cue)
   Camera(still.pose(home), still.frame, canvas)
 }
@@ -304,4 +304,30 @@ test "with motion, Josie comes out to you in the garden after the frogspawn" {
   expect looks_like(color_on(tab, way_to(:annex), :annex, Point(5.2, 6, z: 0.8)), 0xd6382b)
   expect looks_like(color_on(tab, way_to(:annex), :annex, beside_you), 0x3f8a6c)
   expect not looks_like(color_on(tab, way_to(:annex), :annex, indoors), 0x3f8a6c)
+}
+
+test "after a reload the morning goes on from where it stood, and ends with you alone" {
+  set_time_limit(2m)
+  tab = wake()
+  reach_morning(tab, :avenue)
+  tab.click("Make a Roman")
+  tab.reload()
+  tab.set_frame_rate(2)
+  wait(1s)
+  var today = morning_in(:avenue)
+  today.spend(:lingering)
+  expect missing_from(tab, today, 1) == []
+
+  tab.click("Try Anselm’s loaf")
+  today.spend(:breakfast)
+  wait(5s)
+  expect missing_from(tab, today, 2) == []
+  wait(10s)
+  expect missing_from(tab, today, 2) == ["you", "Anselm", "Josie"]
+  expect missing_from(tab, today, 3) == []
+
+  tab.reload()
+  tab.set_frame_rate(2)
+  wait(1s)
+  expect missing_from(tab, today, 3) == []
 }

@@ -67,6 +67,10 @@ pub fn sleep_again() {
   turn_to_newest()
 }
 
+task find_the_place_after_a_reload {
+  if @newest_passage != "waking" { turn_to_newest() }
+}
+
 // A passage may be taller than the space for it, so it's always brought in by its top.
 action turn_to_newest() {
   restart if running

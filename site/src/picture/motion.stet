@@ -38,7 +38,17 @@ pub type Motion {
   brightness: List<F64> = List.filled(Home.all.size, 0.0),
 }
 
-pub fn Motion.new() -> Motion { Motion {} }
+// What was told before the picture appeared, as after a reload, isn't played out again.
+pub fn Motion.new(told: Cue) -> Motion {
+  var motion = Motion { step_times: List.filled(told.night.steps.size, -long_enough) }
+  if told.today is some(today) {
+    motion.since_light = long_enough
+    if today.is_over() { motion.since_spent = long_enough }
+    motion.walked = walk_on(today, 0.0, long_enough, motion.since_spent)
+  }
+
+  motion
+}
 
 // `gap` is the number of seconds since the last frame.
 pub fn Motion.next_frame(edit self, cue: Cue, gap: F64, is_still: Bool) {

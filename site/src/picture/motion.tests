@@ -4,7 +4,7 @@ import ../morning { Pastime, morning_in, way_to }
 import ../night { night_after }
 
 test "a plan is rubbed out steadily, and later reaches never bring it back" (gaps: List<u8>) {
-  var tonight = night_after([:sense(:floor)]), motion = Motion(), before = 0.0
+  var tonight = night_after([:sense(:floor)]), motion = Motion(Cue { night: Night() }), before = 0.0
   for index, gap in gaps {
     motion.advance(Cue { night: tonight }, F64(gap) / 100.0)
     expect motion.erased(tonight, :terrace) >= before
@@ -52,7 +52,7 @@ test "however soon it's chosen, the second pastime is shown, and then the ending
   set_time_limit(2m)
   (home, first) = (each(Home.all), each(Pastime.all))
   (second, is_still) = (each(Pastime.all.filter(other => other != first)), each(false, true))
-  var today = morning_in(home), motion = Motion()
+  var today = morning_in(home), motion = Motion(Cue { night: Night() })
   today.spend(first)
   _ = motion.watch(today, each(0, 2, 20), is_still)
   today.spend(second)
@@ -67,9 +67,28 @@ test "however soon it's chosen, the second pastime is shown, and then the ending
 
 test "a tab that's hidden once the morning is spent has reached the ending fifteen seconds later" {
   home = each(Home.all)
-  var today = morning_in(home), motion = Motion()
+  var today = morning_in(home), motion = Motion(Cue { night: Night() })
   today.spend(:outdoors)
   today.spend(:lingering)
   motion.next_frame(Cue { night: night_after(way_to(home)), today }, 15.0, each(false, true))
   expect_ending(home, figures(today, motion.walked))
+}
+
+test "a picture that opens on a night has its erased plans gone, and the others whole" {
+  for tonight in night.all_nights() {
+    opened = Motion(Cue { night: tonight })
+    expect Home.all.map(home => opened.erased(tonight, home))
+      == Home.all.map(home => if tonight.possible.has(home) { 0.0 } else { 1.0 })
+  }
+}
+
+test "a picture that opens on a morning is lit, and stays at its last pastime or its ending" {
+  var today = morning_in(each(Home.all))
+  pastimes = each(0..=2)
+  for pastime in Pastime.all[..pastimes] { today.spend(pastime) }
+
+  var motion = Motion(Cue { night: night_after(way_to(today.home)), today })
+  expect motion.light() == 1.0 and motion.pose(today.home).rise == 1.0
+  due = figures(today, [0.0, 1.0, 3.0][pastimes])
+  expect motion.watch(today, 15, each(false, true)).all(frame => frame == due)
 }
