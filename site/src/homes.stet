@@ -1,5 +1,6 @@
 // The six homes, what can be tried in the dark, and what each home would answer.
 import json { Json }
+import ./keepsakes { Keepsake, lies_in }
 
 // The homes are in the order that they were lived in.
 pub table Home | age: Int | title: Str         | company: Str {
@@ -24,11 +25,12 @@ pub table Name | spoken: Str {
   kit          | "Kit"
 }
 
-pub type Reach = sense(Sense) | call(Name)
+pub type Reach = sense(Sense) | call(Name) | pillow(Keepsake)
 pub Reach is Json
 
-pub const all_reaches: List<Reach> =
-  Sense.all.map(sense => Reach.sense(sense)) + Name.all.map(name => Reach.call(name))
+pub const all_reaches: List<Reach> = Sense.all.map(sense => Reach.sense(sense))
+  + Name.all.map(name => Reach.call(name))
+  + Keepsake.all.map(keepsake => Reach.pillow(keepsake))
 
 pub type Sensation =
   | thirteen_stairs
@@ -50,11 +52,14 @@ pub type Sensation =
   | tar
   | voice(Name)
   | silence(Name)
+  | found(Keepsake)
+  | missing(Keepsake)
 
 pub fn Home.answer(self, reach: Reach) -> Sensation {
   match reach {
     :sense(sense) => sensed(sense, self)
     :call(name) => if lives_in(name, self) { :voice(name) } else { :silence(name) }
+    :pillow(keepsake) => if lies_in(keepsake, self) { :found(keepsake) } else { :missing(keepsake) }
   }
 }
 

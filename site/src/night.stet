@@ -1,12 +1,18 @@
 // The rules of a night. No home is picked in advance: the tale only ever commits to what it has
 // already said.
 import ./homes { Home, Name, Reach, Sensation, Sense }
+import ./keepsakes { Keepsake }
 
 pub data Step { reach: Reach, sensation: Sensation, erased: List<Home> }
 
-pub type Refusal = already_known | already_called
+pub type Refusal = already_known | already_called | carrying | not_carrying
 
-pub type Night { pub readonly possible: List<Home>, pub readonly steps: List<Step> }
+pub type Night {
+  // What was put under the pillow.
+  pub readonly keepsake: Keepsake?,
+  pub readonly possible: List<Home>,
+  pub readonly steps: List<Step>,
+}
   // At least one home always remains.
   claim not @possible.is_empty()
   // Every sensation agrees with all the homes still possible.
@@ -30,11 +36,21 @@ pub type Night { pub readonly possible: List<Home>, pub readonly steps: List<Ste
   claim @steps.size + @possible.size <= 6
   // Only one name is called.
   claim @steps.count(step => step.reach is :call(_)) <= 1
+  // With a keepsake no name is called, and nothing is felt for but the keepsake that was put there.
+  claim every step in @steps {
+    match step.reach {
+      :sense(_) => true
+      :call(_) => @keepsake is none
+      :pillow(sought) => @keepsake == sought
+    }
+  }
+  claim every method { @keepsake == old @keepsake }
 
-pub fn Night.new() -> Night {
+pub fn Night.new(keepsake: Keepsake? = none) -> Night {
   claim result.steps.is_empty() and every home: Home { result.possible.has(home) }
+  claim result.keepsake == keepsake
 
-  Night { possible: Home.all, steps: [] }
+  Night { keepsake, possible: Home.all, steps: [] }
 }
 
 // The home where the light comes on, once it's the only one left.
@@ -71,8 +87,16 @@ pub fn Night.refusal(self, reach: Reach) -> Refusal? {
   }
 
   spec is_second_call = reach is :call(_) and any step in @steps { step.reach is :call(_) }
-  claim (result is none) == (is_telling and not is_second_call)
+  spec is_offered = match reach {
+    :sense(_) => true
+    :call(_) => @keepsake is none
+    :pillow(sought) => @keepsake == sought
+  }
 
+  claim (result is none) == (is_offered and is_telling and not is_second_call)
+
+  if reach is :call(_) and @keepsake is not none { return :carrying }
+  if reach is :pillow(sought) and @keepsake != sought { return :not_carrying }
   if reach is :call(_) and @has_called() { return :already_called }
   if @known_answer(reach) is none { none } else { :already_known }
 }
@@ -109,8 +133,8 @@ pub fn Night.dare(edit self, reach: Reach) -> Bool {
   true
 }
 
-// The answer that preserves the most homes. In a tie a voice beats silence, and otherwise the
-// earliest home has its way.
+// The answer that preserves the most homes. In a tie a voice beats silence, a keepsake is there,
+// and otherwise the earliest home has its way.
 fn choose_answer(possible: [Home], reach: Reach) -> Sensation {
   proved require not possible.is_empty()
   spec most = preserved(possible, reach, result)
@@ -120,6 +144,7 @@ fn choose_answer(possible: [Home], reach: Reach) -> Sensation {
     if rival.answer(reach) != result and preserved(possible, reach, rival.answer(reach)) == most {
       match reach {
         :call(name) => result == :voice(name)
+        :pillow(keepsake) => result == :found(keepsake)
         :sense(_) => any home in possible { home.answer(reach) == result and home.age < rival.age }
       }
     }
@@ -140,7 +165,11 @@ fn choose_answer(possible: [Home], reach: Reach) -> Sensation {
 
 fn standing(possible: [Home], reach: Reach, home: Home) -> (Int, Bool, Int) {
   answer = home.answer(reach)
-  (possible.count(other => other.answer(reach) == answer), answer is :voice(_), -home.age)
+  (
+    possible.count(other => other.answer(reach) == answer),
+    answer is :voice(_) | :found(_),
+    -home.age,
+  )
 }
 
 spec fn preserved(possible: [Home], reach: Reach, sensation: Sensation) -> Int {
@@ -186,22 +215,24 @@ pub spec fn after_daring(night: Night, reach: Reach) -> Night {
 }
 
 // The night that these reaches make from a new one, or none if one of them would be refused.
-pub spec fn played(reaches: [Reach]) -> Night? {
-  last = reaches.last() else return Night()
-  before = try played(reaches[..reaches.size - 1])
+pub spec fn played(keepsake: Keepsake?, reaches: [Reach]) -> Night? {
+  last = reaches.last() else return Night(keepsake: keepsake)
+  before = try played(keepsake, reaches[..reaches.size - 1])
   if before.refusal(last) is none { after_daring(before, last) } else { none }
 }
 
 pub fn Night.reaches(self) -> List<Reach> { @steps.map(step => step.reach) }
 
-pub fn Night.replay(reaches: [Reach]) -> Night? {
-  claim identical(result, played(reaches))
-  claim if result is some(night) { night.reaches() == reaches }
+pub fn Night.replay(keepsake: Keepsake?, reaches: [Reach]) -> Night? {
+  claim identical(result, played(keepsake, reaches))
+  claim if result is some(night) { night.keepsake == keepsake and night.reaches() == reaches }
 
-  var replayed: Night? = Night()
+  var replayed: Night? = Night(keepsake: keepsake)
   for at, reach in reaches {
-    invariant identical(replayed, played(reaches[..at]))
-    invariant if replayed is some(night) { night.reaches() == reaches[..at] }
+    invariant identical(replayed, played(keepsake, reaches[..at]))
+    invariant if replayed is some(night) {
+      night.keepsake == keepsake and night.reaches() == reaches[..at]
+    }
 
     if edit replayed is some(night) and not night.dare(reach) { replayed = none }
   }

@@ -1,15 +1,15 @@
 import ./homes { all_reaches }
 
-pub fn night_after(reaches: [Reach]) -> Night {
-  var night = Night()
+pub fn night_after(reaches: [Reach], keepsake: Keepsake? = none) -> Night {
+  var night = Night(keepsake: keepsake)
   for reach in reaches { expect night.dare(reach) }
 
   night
 }
 
 // Every night that can be played, at every stage from waking to the light.
-pub fn all_nights() -> List<Night> {
-  var nights: List<Night> = [Night()], next = 0
+pub fn all_nights(keepsake: Keepsake? = none) -> List<Night> {
+  var nights: List<Night> = [Night(keepsake: keepsake)], next = 0
   while next < nights.size {
     for reach in all_reaches {
       var night = nights[next]
@@ -59,4 +59,40 @@ test "every home has a morning that can be reached, and a night takes three to f
   ways = Home.all.map(home => ended.count(night => night.settled() == home))
   expect ways == [1403, 677, 1020, 831, 238, 138]
   expect ended.all(night => 3 <= night.steps.size <= 5)
+}
+
+test "in a tie, a keepsake is there, though the earlier home lacks it" {
+  night = night_after([:sense(:listen), :sense(:switch), :pillow(:penny)], keepsake: :penny)
+  expect night.steps[2]
+    == Step { reach: :pillow(:penny), sensation: :found(:penny), erased: [:cottage] }
+  expect night.settled() == :annex
+}
+
+test "a keepsake that's felt for too soon isn't there, and its homes are lost" {
+  night = night_after([:pillow(:penny)], keepsake: :penny)
+  expect night.steps[0].sensation == :missing(:penny)
+  expect night.possible == [:bakery, :boat, :avenue, :cottage]
+  expect night.refusal(:pillow(:penny)) == :already_known
+}
+
+test "a keepsake rules out calling, and only the one that's carried can be felt for" {
+  expect Night(keepsake: :salt).refusal(:call(:mam)) == :carrying
+  expect Night(keepsake: :salt).refusal(:pillow(:comb)) == :not_carrying
+  expect Night().refusal(:pillow(:comb)) == :not_carrying
+}
+
+// How many nights end in each home. A separate program counted them from the ticket's table.
+table ways_with(keepsake: Keepsake) -> List<Int> {
+  :penny   => [435, 227, 334, 240, 52, 66]
+  :note    => [400, 227, 347, 248, 76, 0]
+  :feather => [439, 294, 252, 420, 124, 0]
+  :clip    => [388, 158, 327, 282, 93, 0]
+  :salt    => [404, 156, 390, 156, 158, 54]
+  :comb    => [472, 184, 299, 204, 52, 54]
+}
+
+test "the nights with each keepsake end in the homes that a separate count says" {
+  keepsake = each(Keepsake.all)
+  nights = all_nights(keepsake: keepsake)
+  expect Home.all.map(home => nights.count(night => night.settled() == home)) == ways_with(keepsake)
 }

@@ -14,7 +14,7 @@ pub type Story {
   pub readonly is_recalling: Bool = false,
 }
   // Every answer is the one that the tale gives to those reaches, in that order.
-  claim identical(night.played(@tonight.reaches()), some(@tonight))
+  claim identical(night.played(@tonight.keepsake, @tonight.reaches()), some(@tonight))
   // A home is only held in the dark, and while it stands.
   claim if @held is some(home) { @today is none and @tonight.possible.has(home) }
   // The light is only ever on in the one home that's left.
@@ -110,7 +110,7 @@ pub fn Story.replay(moves: Moves) -> Story? {
     if story.moves() == moves { identical(result, some(story)) }
   }
 
-  var story = Story { tonight: try Night.replay(moves.reaches), today: none }
+  var story = Story { tonight: try Night.replay(none, moves.reaches), today: none }
   if moves.is_light { story.turn_on_light() }
   spec at_dawn = story
   for at, pastime in moves.pastimes {

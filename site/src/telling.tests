@@ -3,37 +3,45 @@ import ./reading { counts_to, mentions, people_in }
 
 // The words by which a reader would tell each sensation from its rivals.
 table telltale(sensation: Sensation) -> Str {
-  :thirteen_stairs  => "thirteen"
-  :four_stairs      => "four"
-  :three_paces      => "three"
-  :five_paces       => "five"
-  :pull_cord        => "cord"
-  :matchbox         => "matches"
-  :wall_switch      => "switch"
-  :quilt            => "quilt"
-  :overcoat         => "overcoat"
-  :someone_warm     => "warm"
-  :edge_of_bed      => "edge"
-  :lino             => "lino"
-  :boards           => "boards"
-  :trains           => "trains"
-  :water            => "water"
-  :bread            => "bread"
-  :tar              => "tar"
+  :thirteen_stairs   => "thirteen"
+  :four_stairs       => "four"
+  :three_paces       => "three"
+  :five_paces        => "five"
+  :pull_cord         => "cord"
+  :matchbox          => "matches"
+  :wall_switch       => "switch"
+  :quilt             => "quilt"
+  :overcoat          => "overcoat"
+  :someone_warm      => "warm"
+  :edge_of_bed       => "edge"
+  :lino              => "lino"
+  :boards            => "boards"
+  :trains            => "trains"
+  :water             => "water"
+  :bread             => "bread"
+  :tar               => "tar"
 
-  :voice(:mam)      => "What is it now?"
-  :voice(:bernie)   => "says Bernie"
-  :voice(:anselm)   => "I’m here"
-  :voice(:josie)    => "Mum?"
-  :voice(:bosun)    => "Thump, thump"
-  :voice(:kit)      => "I’ve been waiting"
+  :voice(:mam)       => "What is it now?"
+  :voice(:bernie)    => "says Bernie"
+  :voice(:anselm)    => "I’m here"
+  :voice(:josie)     => "Mum?"
+  :voice(:bosun)     => "Thump, thump"
+  :voice(:kit)       => "I’ve been waiting"
 
-  :silence(:mam)    => "longer than it would have taken"
-  :silence(:bernie) => "the dark leaves it empty"
-  :silence(:anselm) => "nothing in the room turns over"
-  :silence(:josie)  => "“Josie?” Nothing."
-  :silence(:bosun)  => "you bring it in again"
-  :silence(:kit)    => "No feet come running"
+  :silence(:mam)     => "longer than it would have taken"
+  :silence(:bernie)  => "the dark leaves it empty"
+  :silence(:anselm)  => "nothing in the room turns over"
+  :silence(:josie)   => "“Josie?” Nothing."
+  :silence(:bosun)   => "you bring it in again"
+  :silence(:kit)     => "No feet come running"
+
+  :found(_)          => "it is there"
+  :missing(:penny)   => "No penny"
+  :missing(:note)    => "No note"
+  :missing(:feather) => "No feather"
+  :missing(:clip)    => "No clip"
+  :missing(:salt)    => "No salt"
+  :missing(:comb)    => "No comb"
 }
 
 // These name a rival only to say that it isn't there.
@@ -108,6 +116,23 @@ test "a call rules a home out either for having that person, or for lacking them
 
   (home, name) = (each(Home.all), each(Name.all))
   expect mentions(farewell(home, :call(name)), reason(name, home))
+}
+
+test "the pillow's prose names its keepsake and nobody, and says whether it's there" {
+  keepsake = each(Keepsake.all)
+  answer = each(Sensation.found(keepsake), Sensation.missing(keepsake))
+  expect Keepsake.all.filter(other => mentions(prose(answer), other.name)) == [keepsake]
+  expect answers_told(prose(answer), :pillow(keepsake)) == [answer]
+  expect people_in(prose(answer)) == []
+}
+
+test "the pillow rules a home out either for having the keepsake, or for having something else" {
+  (home, keepsake) = (each(Home.all), each(Keepsake.all))
+  told = farewell(home, :pillow(keepsake))
+  has_it = keepsakes.lies_in(keepsake, home)
+  expect told.starts_with("The {keepsake.name} ") == has_it and mentions(told, "only") != has_it
+  expect Home.all.filter(other => farewell(other, :pillow(keepsake)) == told) == [home]
+  expect people_in(told).all(name => home.company.contains(name))
 }
 
 test "a denial names the home that's ruled out" {

@@ -12,6 +12,7 @@ fn is_advised(tonight: Night, goal: Home, reach: Reach) -> Bool {
   match reach {
     :sense(_) => 2 * sharing > left or (left == 2 and tonight.possible[0] == goal)
     :call(_) => goal.answer(reach) is :voice(_) and left == 2
+    :pillow(_) => false
   }
 }
 

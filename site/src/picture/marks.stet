@@ -27,6 +27,8 @@ pub fn mark(home: Home, reach: Reach) -> List<Line> {
     :bread | :tar =>
       [-0.2, 0.0, 0.2].flat_map(offset => wisp(drawn.smell + Point(0, offset), drawn.sleeper()))
     :voice(_) | :silence(_) => ripples(drawn.sleeper(), 0.9)
+    :found(_) => outline(pillow(drawn), :touch) + glint(pillow(drawn).center())
+    :missing(_) => outline(pillow(drawn), :touch)
   }
 }
 
@@ -50,6 +52,16 @@ fn hand_to_light(drawn: Plan) -> List<Line> {
 }
 
 fn covers(drawn: Plan) -> Area { drawn.bed.along(0.4, 1) }
+
+fn pillow(drawn: Plan) -> Area { drawn.bed.along(0, 0.24).grown(-0.1) }
+
+// The rays start outside the sleeper's own glow, which would hide anything on the pillow itself.
+fn glint(center: Point) -> List<Line> {
+  List.filled_by(8, index => {
+    ray = Point(1, 0).turned(F64(index) * pi / 4.0)
+    Line { from: center + ray * 0.75, to: center + ray * 1.05, weight: :touch }
+  })
+}
 
 fn buttons(coat: Area) -> List<Line> {
   [0.2, 0.5, 0.8].flat_map(part => arc(coat.along(part, part).center(), 0.05, :touch))
@@ -80,4 +92,8 @@ fn wisp(from: Point, to: Point) -> List<Line> {
 test "the marks count out as many stairs and paces as the prose does" {
   expect Home.all.map(home => mark(home, :sense(:stairs)).size) == [13, 13, 4, 13, 13, 4]
   expect Home.all.map(home => footprints(plan_of(home)).size) == [3, 5, 3, 3, 5, 3]
+}
+
+test "the pillow is outlined on every plan, and glints on those that have the keepsake" {
+  expect Home.all.map(home => mark(home, :pillow(:penny)).size) == [12, 4, 4, 4, 4, 12]
 }
