@@ -27,10 +27,10 @@ pub view Pastimes(today: Morning) {
       match today.spent.size {
         0 => "The morning has room for two of these."
         1 => "There is time for one more."
-        else => "The other will have to keep."
+        else => if today.has_gift { "The others will have to keep." } else { "The other will have to keep." }
       }
     </p>
-    for pastime in Pastime.all {
+    for pastime in Pastime.all.filter(one => today.offers(one)) {
       <button disabled={not today.has_time_for(pastime)} on.click={tale.spend(pastime)}>
         {mornings.invitation(today.home, pastime)}
       </button>

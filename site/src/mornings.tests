@@ -1,3 +1,4 @@
+import ./keepsakes { Keepsake }
 import ./reading { mentions, people_in }
 
 // What a reader should find in each morning. It's written by hand, and not taken from the prose's
@@ -18,21 +19,27 @@ table doings(home: Home, pastime: Pastime) -> (Str, Str) {
   :terrace | :lingering => ("frost with Col", "Col warms a penny")
   :terrace | :breakfast => ("down and have your hair done", "plaits")
   :terrace | :outdoors  => ("pegs", "pass the pegs")
+  :terrace | :gift      => ("Mam the feather", "like a duchess")
   :bakery  | :lingering => ("Bernie about last night", "She tells it")
   :bakery  | :breakfast => ("burnt rolls", "two rolls")
   :bakery  | :outdoors  => ("milk float", "off after the milk float")
+  :bakery  | :gift      => ("Bernie the comb", "Whose comb")
   :boat    | :lingering => ("light on the ceiling", "a net above the bed")
   :boat    | :breakfast => ("him make the coffee", "He grinds the beans")
   :boat    | :outdoors  => ("stern", "untie two ropes")
+  :boat    | :gift      => ("Anselm the salt", "sees the salt")
   :avenue  | :lingering => ("Roman", "wreath of bay leaves")
   :avenue  | :breakfast => ("Anselm’s loaf", "give Josie the heel")
   :avenue  | :outdoors  => ("bicycle", "to the shed")
+  :avenue  | :gift      => ("Anselm the note", "prop the note")
   :cottage | :lingering => ("Anselm’s drawer", "keep and not keep")
   :cottage | :breakfast => ("coffee his way", "It was salt")
   :cottage | :outdoors  => ("Bosun down to the sea", "astonished by the sea")
+  :cottage | :gift      => ("Bosun the clip", "hold out the clip")
   :annex   | :lingering => ("Kit the quilt", "Kit points")
   :annex   | :breakfast => ("up and have your hair done", "with the comb")
   :annex   | :outdoors  => ("frogspawn", "tadpole")
+  :annex   | :gift      => ("Kit the penny", "penny in Kit’s hand")
 }
 
 test "the light comes on by that home's own switch, at its age, and with its people" {
@@ -94,5 +101,25 @@ test "each ending says where it is and who is in it, and names them before any p
   before_any_name = people_in(told).map(name => told.cut_text(name).0).min_by(words => words.size)
   for pronoun in ["she", "her", "he", "him", "his", "they", "them", "both", "neither"] {
     expect not mentions(before_any_name else told, pronoun)
+  }
+}
+
+// A gift may follow any of three passages too.
+table place_of_giving(home: Home) -> Str {
+  :terrace or :avenue or :cottage => "in the kitchen"
+  :bakery                         => "in the attic"
+  :boat                           => "on the galley table"
+  :annex                          => "in your room"
+}
+
+test "each gift says where it is, what's given and to whom, and names them before any pronoun" {
+  keepsake = each(Keepsake.all)
+  (home, name) = (keepsake.destination, keepsake.recipient.spoken)
+  told = passage(home, :gift)
+  expect invitation(home, :gift) == "Give {name} the {keepsake.name}"
+  expect Keepsake.all.filter(other => mentions(told, other.name)) == [keepsake]
+  expect people_in(told).join(" and ") == name and mentions(told, place_of_giving(home))
+  for pronoun in ["she", "her", "he", "him", "his", "they", "them"] {
+    expect not mentions(told.cut_text(name).0, pronoun)
   }
 }

@@ -31,7 +31,8 @@ test "moves that the rules couldn't have produced make no story" {
     Moves { ..moves_of([stairs]), pastimes: [:lingering] },
     Moves { ..moves_of(settled), pastimes: [:lingering] },
     moves_of(settled, pastimes: [:lingering, :lingering]),
-    moves_of(settled, pastimes: Pastime.all),
+    moves_of(settled, pastimes: [:lingering, :breakfast, :outdoors]),
+    moves_of(settled, pastimes: [:gift]),
     moves_of(settled, pastimes: [], held: :avenue),
   )
   expect Story.replay(moves) is none

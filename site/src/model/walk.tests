@@ -1,12 +1,13 @@
 import ../homes { Home }
-import ../morning { Pastime, morning_in }
+import ../keepsakes { Keepsake }
+import ../morning { Pastime, gift_morning_in }
 
 test "the figures in a morning are the people that the home is said to have" (home: Home) {
   expect company(home).map(figure => figure.name).join(" and ") == home.company
 }
 
 test "whatever the morning is spent on, nobody goes through a wall, the furniture or the floor" {
-  var today = morning_in(each(Home.all))
+  var today = gift_morning_in(each(Home.all))
   today.spend(each(Pastime.all))
   today.spend(each(Pastime.all))
   drawn = plan_of(today.home)
@@ -35,23 +36,29 @@ table gathering(home: Home, pastime: Pastime?) -> Str {
   :terrace | none or some(:lingering) => "back bedroom: you, Col"
   :terrace | some(:breakfast)         => "kitchen: you, Mam, Col"
   :terrace | some(:outdoors)          => "yard: you, Mam"
+  :terrace | some(:gift)              => "kitchen: you, Mam"
   :bakery  | none or some(:lingering) => "attic: you, Bernie"
   :bakery  | some(:breakfast)         => "bakehouse: you, Bernie"
   :bakery  | some(:outdoors)          => "street: you, Bernie"
+  :bakery  | some(:gift)              => "attic: you, Bernie"
   :boat    | none or some(:lingering) => "cabin: you, Anselm"
   :boat    | some(:breakfast)         => "galley: you, Anselm"
   :boat    | some(:outdoors)          => "stern: you, Anselm"
+  :boat    | some(:gift)              => "galley: you, Anselm"
   :avenue  | none                     => "our room: you, Anselm"
   :avenue  | some(:lingering)         => "Josie’s: you, Josie"
   :avenue  | some(:breakfast)         => "kitchen: you, Anselm, Josie"
   :avenue  | some(:outdoors)          => "lawn: you, Anselm, Josie"
+  :avenue  | some(:gift)              => "kitchen: you, Anselm"
   :cottage | none or some(:lingering) => "bedroom: you, Bosun"
   :cottage | some(:breakfast)         => "kitchen: you, Bosun"
   :cottage | some(:outdoors)          => "outside: you, Bosun"
+  :cottage | some(:gift)              => "kitchen: you, Bosun"
   :annex   | none                     => "your room: you"
   :annex   | some(:lingering)         => "your room: you, Kit"
   :annex   | some(:breakfast)         => "Josie’s kitchen: you, Josie, Kit"
   :annex   | some(:outdoors)          => "garden: you, Kit"
+  :annex   | some(:gift)              => "your room: you, Kit"
 }
 
 fn room_of(home: Home, figure: Solid) -> Text {
@@ -72,9 +79,20 @@ pub fn gathered(home: Home, standing: [Solid]) -> Text {
 }
 
 test "in each scene, the player is in the room and with the people that the prose says" {
-  var today = morning_in(each(Home.all))
+  var today = gift_morning_in(each(Home.all))
   for _ in 0..each(0..=2) { today.spend(each(Pastime.all)) }
 
   standing = figures(today, F64(today.spent.size))
   expect gathered(today.home, standing) == gathering(today.home, today.spent.last())
+}
+
+test "in a gift's scene, the player is beside whoever gets it" {
+  keepsake = each(Keepsake.all)
+  var today = gift_morning_in(keepsake.destination)
+  today.spend(:gift)
+  standing = figures(today, 1.0)
+  beside =
+    standing[1..].filter(one => one.area.center().distance_to(standing[0].area.center()) < 1.25)
+  expect gathered(today.home, standing[..1] + beside)
+    .ends_with(": you, {keepsake.recipient.spoken}")
 }

@@ -1,6 +1,6 @@
 import ../model/solid { Solid }
 import ../model/walk { figures, gathered }
-import ../morning { Pastime, morning_in, way_to }
+import ../morning { Pastime, gift_morning_in, morning_in, way_to }
 import ../night { night_after }
 
 test "a plan is rubbed out steadily, and later reaches never bring it back" (gaps: List<u8>) {
@@ -52,7 +52,7 @@ test "however soon it's chosen, the second pastime is shown, and then the ending
   set_time_limit(2m)
   (home, first) = (each(Home.all), each(Pastime.all))
   (second, is_still) = (each(Pastime.all.filter(other => other != first)), each(false, true))
-  var today = morning_in(home), motion = Motion(Cue { night: Night() })
+  var today = gift_morning_in(home), motion = Motion(Cue { night: Night() })
   today.spend(first)
   _ = motion.watch(today, each(0, 2, 20), is_still)
   today.spend(second)

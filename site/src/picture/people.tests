@@ -1,6 +1,6 @@
 import ../homes { Home }
 import ../model/walk
-import ../morning { Pastime, morning_in }
+import ../morning { Pastime, gift_morning_in }
 import ../plans/geometry { Area }
 
 // How wide a name is in ems, in DejaVu Serif, which is wider than the other fonts that it may get.
@@ -52,7 +52,7 @@ fn covered_by_names(camera: Camera, standing: [Solid]) -> List<Text> {
 }
 
 test "in every scene, and at every size that has names, no name covers another figure or its name" {
-  var today = morning_in(each(Home.all))
+  var today = gift_morning_in(each(Home.all))
   first = each(Pastime.all)
   today.spend(first)
   today.spend(if first == :outdoors { :breakfast } else { :outdoors })
