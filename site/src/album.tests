@@ -1,4 +1,4 @@
-import test_tabs { css, wait }
+import test_tabs { BrowserTab, css, wait }
 import ./app { reach_morning, wake }
 import ./morning { way_to }
 import ./mornings
@@ -91,4 +91,73 @@ test "an album that's been cleared stays cleared, though a tab that found a morn
   expect tab.count(css(".found")) == 1
   tab.store(:local, "mornings", none)
   expect tab.count(css(".found")) == 0 and tab.stored(:local, "mornings") is none
+}
+
+// Saves these homes' pastimes, as another tab would. The saved form is written out here, so that a
+// change to it shows.
+pub fn store_had(tab: BrowserTab, had: [(Home, Pastime)]) {
+  entries =
+    had.map(((home, pastime)) => json.fill(`{"home":?,"pastime":?}`, home.name, pastime.name))
+  tab.store(:local, "pastimes", `{"had":[` + entries.join(",") + "]}")
+}
+
+fn stored_had(tab: BrowserTab) -> List<(Home, Pastime)> {
+  kept = json.decode<Occasions>(tab.stored(:local, "pastimes") else panic("none are saved"))
+  kept.had.map(one => (one.home, one.pastime))
+}
+
+test "the story says what a pastime has earned, and its button stays marked on later mornings" {
+  set_time_limit(2m)
+  tab = wake()
+  reach_morning(tab, :terrace)
+  tab.click("Hold the pegs in the yard")
+  expect tab.count(css(".earning")) == 0
+  tab.click("Melt a hole in the frost with Col")
+  expect tab.texts(css(".earning")) == [
+    "Col’s penny is yours to keep, and can go under your pillow another night. For Kit, at 84. Lies in 7 and 84.",
+  ]
+
+  other = wake()
+  reach_morning(other, :terrace)
+  expect other.texts(css(".pastimes .had:enabled"))
+    == ["Melt a hole in the frost with Col", "Hold the pegs in the yard"]
+  expect other.attribute("Hold the pegs in the yard", "aria-description") == "You have had this."
+  expect other.attribute("Go down and have your hair done", "aria-description") is none
+
+  other.click("Start another night")
+  reach_morning(other, :boat)
+  expect other.count(css(".had")) == 0
+}
+
+test "two tabs that spend their mornings together keep each other's pastimes" {
+  set_time_limit(2m)
+  (one, other) = (wake(), wake())
+  reach_morning(one, :boat)
+  reach_morning(other, :cottage)
+  one.click("Go up on the stern")
+  other.click("Make the coffee his way")
+  expect stored_had(one) == [(:boat, :outdoors), (:cottage, :breakfast)]
+
+  // A third saves at the same instant, and writes over both.
+  store_had(one, [(:annex, :gift)])
+  wait(1s)
+  expect stored_had(one).sorted_by(((home, _)) => home.age)
+    == [(:boat, :outdoors), (:cottage, :breakfast), (:annex, :gift)]
+
+  one.store(:local, "pastimes", none)
+  wait(1s)
+  expect one.count(css(".had")) == 0 and one.stored(:local, "pastimes") is none
+}
+
+test "a morning that a tab saved before there were keepsakes has its pastimes marked" {
+  tab = wake()
+  tab.store(:local, "mornings", `{"mornings":["boat","terrace"]}`)
+  tab.store(
+    :session,
+    "night",
+    `{"reaches":[{"sense":"stairs"},{"sense":"paces"},{"sense":"switch"}],"is_light":true,"pastimes":["lingering"],"is_recalling":false}`,
+  )
+  tab.reload()
+  expect tab.texts(css(".had")) == ["Melt a hole in the frost with Col"]
+  expect stored_had(tab) == [(:terrace, :lingering)]
 }

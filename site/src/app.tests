@@ -1,5 +1,6 @@
 import test_tabs { BrowserTab, css, open_tab, role, wait }
 import ./homes { Home }
+import ./keepsakes
 import ./morning { Pastime, way_to }
 import ./mornings
 
@@ -122,12 +123,13 @@ test "each home has its own morning, with time for two things" {
   tab.click(mornings.invitation(home, :outdoors))
   expect tab.is_visible("There is time for one more.")
   tab.click(mornings.invitation(home, :lingering))
-  expect tab.texts(css(".morning p")) == [
-    mornings.opening(home),
-    mornings.passage(home, :outdoors),
-    mornings.passage(home, :lingering),
-    mornings.closing(home),
-  ]
+  var due: List<Text> = [mornings.opening(home)]
+  for pastime in [Pastime.outdoors, :lingering] {
+    due.push(mornings.passage(home, pastime))
+    if keepsakes.earned_by(home, pastime) is some(keepsake) { due.push(mornings.earning(keepsake)) }
+  }
+
+  expect tab.texts(css(".morning p")) == due + [mornings.closing(home)]
   expect tab.is_disabled(mornings.invitation(home, :breakfast))
   expect tab.texts(role(:status)) == [status] and standing(tab) == ["{home.age}"]
 }

@@ -11,5 +11,7 @@
 
 button { min-height: 2.6rem; padding: 0.15rem 0.5rem }
 
+.had :global(svg) { width: 0.95em; height: 0.95em }
+
 .sleep:disabled { visibility: hidden }
 :global(#choices) button.sleep:enabled { background: #23243a; color: #f3ecdd; font-style: italic }

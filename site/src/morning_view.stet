@@ -1,5 +1,7 @@
 // The morning in words: what has happened so far, and what there's still time for.
+import icons { Icon }
 import ./album
+import ./keepsakes { earned_by }
 import ./morning { Morning, Pastime }
 import ./mornings
 import ./tale
@@ -13,6 +15,9 @@ pub view MorningSoFar(today: Morning) {
     <section class="passage morning" id="pastime-{pastime.name}">
       <h2>{mornings.invitation(today.home, pastime)}</h2>
       <p>{mornings.passage(today.home, pastime)}</p>
+      if earned_by(today.home, pastime) is some(keepsake) {
+        <p class="aside earning">{mornings.earning(keepsake)}</p>
+      }
       if today.is_over() and today.spent.last() == pastime {
         <p class="closing">{mornings.closing(today.home)}</p>
         if album.is_complete { <p class="last-words">{mornings.last_words}</p> }
@@ -31,8 +36,15 @@ pub view Pastimes(today: Morning) {
       }
     </p>
     for pastime in Pastime.all.filter(one => today.offers(one)) {
-      <button disabled={not today.has_time_for(pastime)} on.click={tale.spend(pastime)}>
+      is_had = album.has_had(today.home, pastime)
+      <button
+        class.had={is_had}
+        aria-description={if is_had { "You have had this." } else { none }}
+        disabled={not today.has_time_for(pastime)}
+        on.click={tale.spend(pastime)}
+      >
         {mornings.invitation(today.home, pastime)}
+        if is_had { <Icon name={icons.check}/> }
       </button>
     }
     // This is where the names were, so it waits, or a stray click could throw the morning away.

@@ -1,5 +1,6 @@
 // The words of the six mornings.
 import ./homes { Home }
+import ./keepsakes { Keepsake }
 import ./morning { Pastime }
 
 pub table opening(home: Home) -> Str {
@@ -63,6 +64,11 @@ pub table passage(home: Home, pastime: Pastime) -> Str {
   :annex   | :breakfast => "Four steps, and you use the rail, since nobody is looking. Josie stands behind you with the comb. She has gone grey at the parting, your little girl, and she pulls as if she were mooring something. “Hold still,” she says. “I’m not hurting you.” You say no, she isn’t."
   :annex   | :outdoors  => "Each blob has a full stop in it, and some of the full stops have turned into commas. Kit wants to know whether a frog remembers being a tadpole. Not in the daytime, you say. But you think that sometimes, if it wakes in the night, it feels about for its tail."
   :annex   | :gift      => "In your room, you put the penny in Kit’s hand. “What does it buy?” A hole, you say, and then you have to explain that there used to be frost on the inside. Kit warms it in an armpit, without being told, and holds it up to one eye. “I can’t see anything. Do you want it back?” No, you say. Have the longer turn."
+}
+
+// This follows the pastime that earns a keepsake, however often it's had.
+pub fn earning(keepsake: Keepsake) -> Text {
+  "{keepsake.title} is yours to keep, and can go under your pillow another night. {keepsake.directions()}"
 }
 
 // An ending may follow any of its home's pastimes, so it brings its own place and people.

@@ -123,3 +123,23 @@ test "each gift says where it is, what's given and to whom, and names them befor
     expect not mentions(told.cut_text(name).0, pronoun)
   }
 }
+
+test "each keepsake is earned by the one pastime that the ticket names" {
+  var earnings = List<Text>()
+  for home in Home.all {
+    for pastime in Pastime.all {
+      if keepsakes.earned_by(home, pastime) is some(keepsake) {
+        earnings.push("{keepsake.title}: {invitation(home, pastime)}")
+      }
+    }
+  }
+
+  expect earnings == [
+    "Col’s penny: Melt a hole in the frost with Col",
+    "The BURNT note: Go down and beg the burnt rolls",
+    "A heron’s feather: Go up on the stern",
+    "A bicycle clip: Watch them fetch the bicycle",
+    "A twist of salt: Make the coffee his way",
+    "Josie’s comb: Go up and have your hair done",
+  ]
+}

@@ -56,6 +56,7 @@ task bring_the_light {
 
 pub fn spend(pastime: Pastime) {
   bookmark.spend(pastime)
+  if @today is some(today) { album.keep_pastimes(today) }
   Window.focus("choices")
   turn_to_newest()
 }
@@ -65,6 +66,11 @@ pub fn sleep_again() {
   @nights_slept += 1
   Window.focus("choices")
   turn_to_newest()
+}
+
+// This tab's morning may have been saved before the album kept pastimes.
+task catch_the_album_up {
+  if @today is some(today) { album.keep_pastimes(today) }
 }
 
 task find_the_place_after_a_reload {
