@@ -2,13 +2,30 @@
 // apart from the handlers, and each function here says all that it does to the night and the
 // morning, and that the diary is given the outcome. The claims in app.stet say who may start over.
 // Put nothing else in this file.
+import ./album
 import ./diary
 import ./homes { Home, Reach }
+import ./keepsakes { Keepsake }
 import ./morning { Pastime }
 import ./night { after_daring }
 import ./story { Story }
 
-pub var so_far = diary.resume()
+pub var so_far = diary.resume(album.earned)
+
+pub fn choose(keepsake: Keepsake?) {
+  spec before = old @so_far
+  claim if before.tonight.steps.is_empty() {
+    @so_far.tonight.steps.is_empty() and @so_far.tonight.keepsake == keepsake
+  } else {
+    identical(@so_far.tonight, before.tonight)
+  }
+
+  claim identical(@so_far.today, before.today)
+  claim last diary.keep(kept) returned _ and identical(kept, @so_far)
+
+  @so_far.choose(keepsake)
+  diary.keep(@so_far)
+}
 
 pub fn dare(reach: Reach) -> Bool {
   spec before = old @so_far
@@ -66,8 +83,9 @@ pub fn spend(pastime: Pastime) {
 
 pub fn start_over() {
   claim @so_far.tonight.steps.is_empty() and @so_far.today is none
+  claim @so_far.tonight.keepsake == (old @so_far).still_carried()
   claim last diary.keep(kept) returned _ and identical(kept, @so_far)
 
-  @so_far = Story()
+  @so_far = Story(keepsake: @so_far.still_carried())
   diary.keep(@so_far)
 }

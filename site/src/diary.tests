@@ -160,3 +160,9 @@ test "on a short phone, a reload opens at the newest passage" {
   reload(tab)
   expect_in_view(tab, "#pastime-lingering p", 553)
 }
+
+test "a saved keepsake comes back only if it has been earned" {
+  saved = json.encode(Story(keepsake: :salt).moves())
+  expect story_in(saved, [:penny, :salt]).tonight.keepsake == :salt
+  expect story_in(saved, [:penny]).tonight.keepsake is none
+}

@@ -1,6 +1,8 @@
 // The rules that join a night to its morning.
 import json { Json }
+import ./errand
 import ./homes { Home, Reach }
+import ./keepsakes { Keepsake }
 import ./morning { Morning, Pastime }
 import ./night { Night }
 
@@ -19,6 +21,17 @@ pub type Story {
   claim if @held is some(home) { @today is none and @tonight.possible.has(home) }
   // The light is only ever on in the one home that's left.
   claim if @today is some(today) { @tonight.possible == [today.home] }
+  // A morning has a gift just when its own night brought one.
+  claim if @today is some(today) { today.has_gift == errand.brings_gift(@tonight) }
+  // A keepsake is given only in the home that it's for, after being found under the pillow that
+  // night.
+  claim if @today is some(today) and today.spent.has(:gift) {
+    @tonight.keepsake is some(given)
+      and today.home == given.destination
+      and any step in @tonight.steps {
+        step.reach == :pillow(given) and step.sensation == :found(given)
+      }
+  }
   // Whatever is done to a story, an eliminated home never returns, and no answer is taken back.
   claim every method {
     every home in @tonight.possible { (old @tonight).possible.has(home) }
@@ -27,8 +40,15 @@ pub type Story {
     @tonight.steps.size >= old @tonight.steps.size
       and @tonight.steps[..old @tonight.steps.size] == old @tonight.steps
   }
-  // Only a reach changes the night, and once the light is on, only a pastime changes the morning.
-  claim every method except [dare] { identical(@tonight, old @tonight) }
+  // Only a reach changes the night, but for the choice of a keepsake, which the first reach fixes.
+  claim every method except [dare, choose] { identical(@tonight, old @tonight) }
+  claim every method except [dare] {
+    @tonight.possible == old @tonight.possible and @tonight.steps == old @tonight.steps
+  }
+  claim every method {
+    if not @tonight.steps.is_empty() { @tonight.keepsake == old @tonight.keepsake }
+  }
+  // Once the light is on, only a pastime changes the morning.
   claim every method except [spend] {
     if old @today is not none { identical(@today, old @today) }
   }
@@ -38,15 +58,35 @@ pub type Story {
     if old @today is none and @today is some(today) { today.spent.is_empty() }
   }
 
-pub fn Story.new() -> Story {
+pub fn Story.new(keepsake: Keepsake? = none) -> Story {
   claim result.tonight.steps.is_empty() and result.today is none and result.held is none
+  claim result.tonight.keepsake == keepsake
 
-  Story { tonight: Night(), today: none }
+  Story { tonight: Night(keepsake: keepsake), today: none }
 }
 
 // To prove a claim about a var, the prover has to be shown a value that it could hold. It can't
 // check this one against an `every home: Home`, so a Night's claims go over `Home.all`.
 pub spec fn example() -> Story { Story() }
+
+// Puts a keepsake under the pillow, or takes it out. Once there's been a reach, this does nothing.
+pub fn Story.choose(edit self, keepsake: Keepsake?) {
+  claim if @tonight.steps.is_empty() {
+    @tonight.keepsake == keepsake
+  } else {
+    identical(self, old self)
+  }
+
+  if @tonight.steps.is_empty() { @tonight = Night(keepsake: keepsake) }
+}
+
+// What the next night starts with.
+pub fn Story.still_carried(self) -> Keepsake? {
+  spec is_given = @today is some(today) and any done in today.spent { done == :gift }
+  claim result == if is_given { none } else { @tonight.keepsake }
+
+  if @today is some(today) and today.spent.has(:gift) { none } else { @tonight.keepsake }
+}
 
 // Returns false, and changes nothing, if the reach is refused.
 pub fn Story.dare(edit self, reach: Reach) -> Bool {
@@ -89,6 +129,7 @@ pub data Moves {
   pastimes: List<Pastime>,
   held: Home?,
   is_recalling: Bool,
+  keepsake: Keepsake? = none,
 }
 
 pub Moves is Json { is_saved = true }
@@ -100,6 +141,7 @@ pub fn Story.moves(self) -> Moves {
     pastimes: @today?.spent else [],
     held: @held,
     is_recalling: @is_recalling,
+    keepsake: @tonight.keepsake,
   }
 }
 
@@ -110,7 +152,7 @@ pub fn Story.replay(moves: Moves) -> Story? {
     if story.moves() == moves { identical(result, some(story)) }
   }
 
-  var story = Story { tonight: try Night.replay(none, moves.reaches), today: none }
+  var story = Story { tonight: try Night.replay(moves.keepsake, moves.reaches), today: none }
   if moves.is_light { story.turn_on_light() }
   spec at_dawn = story
   for at, pastime in moves.pastimes {

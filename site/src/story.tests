@@ -1,12 +1,18 @@
-import ./morning { way_to }
+import ./morning { way_to, way_to_give }
 
-fn moves_of(reaches: [Reach], pastimes: List<Pastime>? = none, held: Home? = none) -> Moves {
+fn moves_of(
+  reaches: [Reach],
+  pastimes: List<Pastime>? = none,
+  held: Home? = none,
+  keepsake: Keepsake? = none,
+) -> Moves {
   Moves {
     reaches,
     is_light: pastimes is not none,
     pastimes: pastimes else [],
     held,
     is_recalling: false,
+    keepsake,
   }
 }
 
@@ -34,6 +40,35 @@ test "moves that the rules couldn't have produced make no story" {
     moves_of(settled, pastimes: [:lingering, :breakfast, :outdoors]),
     moves_of(settled, pastimes: [:gift]),
     moves_of(settled, pastimes: [], held: :avenue),
+    moves_of([stairs, :call(:mam)], keepsake: :salt),
+    moves_of([:pillow(:salt)]),
+    moves_of([:pillow(:salt)], keepsake: :comb),
+    moves_of(way_to(:terrace), pastimes: [:gift], keepsake: :feather),
+    moves_of(way_to_give(:feather), pastimes: [:gift, :gift], keepsake: :feather),
   )
   expect Story.replay(moves) is none
+}
+
+test "a keepsake can be changed or taken out until the first reach, which fixes it" {
+  var story = Story()
+  story.hold(:boat)
+  for choice in [some(Keepsake.salt), none, :comb, :penny] {
+    story.choose(choice)
+    expect story.tonight.keepsake == choice and story.held == :boat
+  }
+
+  expect story.dare(:sense(:paces))
+  story.choose(each(none, some(Keepsake.salt)))
+  expect story.tonight.keepsake == :penny and story.tonight.steps.size == 1
+}
+
+test "a keepsake is still carried after any morning but one in which it's given" {
+  keepsake = each(Keepsake.all)
+  kept = Story.replay(
+    moves_of(way_to_give(keepsake), pastimes: [:lingering, :outdoors], keepsake: keepsake)
+  )
+  expect kept is some(story) and story.still_carried() == keepsake
+
+  given = Story.replay(moves_of(way_to_give(keepsake), pastimes: [:gift], keepsake: keepsake))
+  expect given is some(story) and story.still_carried() is none
 }
