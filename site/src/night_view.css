@@ -1,10 +1,11 @@
 .farewell { color: var(--faint); font-size: 0.97rem; animation: appear 1.2s 0.9s both }
 .farewell strong { font-style: italic; font-weight: 400 }
 
-.senses, .names { display: grid; gap: 0.35rem }
+.senses, .names, .pillow { display: grid; gap: 0.35rem }
 .senses { grid-template-columns: 1fr 1fr }
 .names { grid-template-columns: repeat(6, 1fr); font-size: 0.93em }
 .names small { white-space: nowrap }
+.cue { display: flex; align-items: center; justify-content: space-between; gap: 0.3rem }
 
 #recollection { padding-left: 0.9rem; border-left: 1px solid; font-size: 0.97rem; animation-duration: 0.4s }
 #recollection h2 { color: inherit }

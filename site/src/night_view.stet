@@ -1,6 +1,9 @@
 // The night in words: what has happened so far, and what can be tried next.
+import ./errand
 import ./homes { Home, Name, Reach, Sense }
 import ./inks { ink }
+import ./keepsakes { Keepsake }
+import ./keepsakes_view { Offer, OfferButton }
 import ./memories { recollection }
 import ./night { Step }
 import ./tale
@@ -8,8 +11,16 @@ import ./telling
 
 pub view NightSoFar() {
   <p class="passage" id="waking">{telling.waking}</p>
+  if not tale.offered.is_empty() {
+    <Offer/>
+  } else if tale.tonight.keepsake is some(carried) {
+    <p class="passage aside" id="bedtime">{telling.bedtime(carried)}</p>
+  }
   for index, step in tale.tonight.steps key index {
     <Answer step={step} id="step-{index}"/>
+  }
+  if tale.stranded is some(keepsake) {
+    <p class="passage aside" id="stranded">"{telling.out_of_reach(keepsake)} It will keep for another night."</p>
   }
   if tale.held is some(home) {
     <Recollection home={home} key={home}/>
@@ -44,18 +55,39 @@ pub view Reaches() {
       <ReachButton reach={:sense(sense)} words={telling.label(:sense(sense))}/>
     }
   </div>
-  <p class="aside" id="calling">
-    if tale.tonight.has_called() {
-      "You do not dare call out again."
-    } else {
-      "Or call a name. You will only dare once."
-    }
-  </p>
-  <div class="names" role="group" aria-labelledby="calling">
-    for name in Name.all {
-      <ReachButton reach={:call(name)} words={name.spoken}/>
-    }
+  <div class="cue">
+    <p class="aside" id="calling">
+      if tale.tonight.keepsake is some(carried) {
+        {how_it_goes(carried)}
+      } else if tale.tonight.has_called() {
+        "You do not dare call out again."
+      } else if tale.offered.is_empty() {
+        "Or call a name. You will only dare once."
+      } else {
+        "Or call a name, only once."
+      }
+    </p>
+    if not tale.offered.is_empty() { <OfferButton/> }
   </div>
+  if tale.tonight.keepsake is some(carried) {
+    <div class="pillow" role="group" aria-labelledby="calling">
+      <ReachButton reach={:pillow(carried)} words={telling.label(:pillow(carried))}/>
+    </div>
+  } else {
+    <div class="names" role="group" aria-labelledby="calling">
+      for name in Name.all {
+        <ReachButton reach={:call(name)} words={name.spoken}/>
+      }
+    </div>
+  }
+}
+
+// This has one line, which is always in view.
+fn how_it_goes(carried: Keepsake) -> Text {
+  if tale.tonight.steps.is_empty() { return "The {carried.name} is under the pillow." }
+  if tale.stranded is some(keepsake) { return telling.out_of_reach(keepsake) }
+  whose = "for {carried.recipient.spoken}, at {carried.destination.age}"
+  if errand.is_found(tale.tonight) { "You have the {carried.name}, {whose}." } else { "The {carried.name} is {whose}." }
 }
 
 view ReachButton(reach: Reach, words: Str) {
@@ -78,6 +110,7 @@ fn hint(reach: Reach) -> Text? {
     return match known {
       :voice(_) => "here"
       :silence(_) => "not here"
+      :found(_) if errand.is_too_late(tonight) => "It’s too late to find it tonight"
       else => "You know: {telling.gist(known)}"
     }
   }

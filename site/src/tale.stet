@@ -2,7 +2,9 @@
 import ./album
 import ./bookmark
 import ./chimes
+import ./errand
 import ./homes { Home, Reach }
+import ./keepsakes { Keepsake }
 import ./morning { Pastime }
 
 // This leaves time to read the last answer, and to watch the last plan go.
@@ -14,6 +16,11 @@ const wait_for_light_after_reload = 3s
 pub live tonight = bookmark.so_far.tonight
 pub live today = bookmark.so_far.today
 pub live held = bookmark.so_far.held
+pub live stranded = errand.stranded(@tonight)
+
+// The one that's under the pillow can always be taken out, even if the album has just been cleared.
+pub live offered = Keepsake.all.filter(keepsake => @tonight.steps.is_empty() and (album.earned.has(keepsake) or @tonight.keepsake == keepsake))
+
 pub var nights_slept = 0
 var has_reached_since_loading = false
 
@@ -26,6 +33,11 @@ live newest_passage = if @today is some(today) {
   "waking"
 } else {
   "step-{@tonight.steps.size - 1}"
+}
+
+// Puts a keepsake under the pillow, or takes it out if it's there already.
+pub fn choose(keepsake: Keepsake) {
+  bookmark.choose(if @tonight.keepsake == keepsake { none } else { keepsake })
 }
 
 pub fn dare(reach: Reach) {

@@ -172,6 +172,14 @@ table under_the_pillow(home: Home) -> Str {
   :annex   => "You would find only a handkerchief and a peppermint."
 }
 
+pub fn bedtime(keepsake: Keepsake) -> Text {
+  "{keepsake.title} went under the pillow. {keepsake.directions()}"
+}
+
+pub fn out_of_reach(keepsake: Keepsake) -> Text {
+  "The {keepsake.name} can’t reach {keepsake.recipient.spoken} tonight."
+}
+
 pub table remaining(homes: Int) -> Str {
   6    => "It could be any of six homes."
   5    => "Five homes are still standing."

@@ -1,0 +1,134 @@
+import test_tabs { BrowserTab, css, role, wait }
+import ./album { store_had }
+import ./app { reach_morning, standing, wake }
+import ./homes { Home }
+import ./keepsakes { Keepsake }
+import ./morning { Pastime }
+
+with test_tabs
+
+pub const earning_all: List<(Home, Pastime)> = [
+  (:terrace, :lingering),
+  (:bakery, :breakfast),
+  (:boat, :outdoors),
+  (:avenue, :outdoors),
+  (:cottage, :breakfast),
+  (:annex, :breakfast),
+]
+
+// A new night in which this keepsake, alone, has been earned and put under the pillow.
+pub fn wake_with(keepsake: Keepsake) -> BrowserTab {
+  tab = wake()
+  store_had(tab, [earning_all[Int(keepsake)]])
+  tab.click(keepsake.title)
+  tab
+}
+
+pub fn offered(tab: BrowserTab) -> List<Text> { tab.texts(css("#keepsakes button span")) }
+
+pub fn chosen(tab: BrowserTab) -> List<Text> {
+  tab.texts(css("#keepsakes [aria-pressed=true] span"))
+}
+
+fn notices(tab: BrowserTab) -> List<Text> {
+  tab.texts(css("#story p, #choices p")).filter(line => line.contains("can’t reach"))
+}
+
+fn pillow_hint(tab: BrowserTab) -> Text? {
+  tab.attribute("Feel under the pillow", "aria-description")
+}
+
+test "nothing is offered until it's earned, and then it's offered in every tab, but not chosen" {
+  set_time_limit(2m)
+  tab = wake()
+  expect tab.count(css("#keepsakes, .to-offer")) == 0
+  reach_morning(tab, :terrace)
+  tab.click("Melt a hole in the frost with Col")
+  tab.click("Hold the pegs in the yard")
+  expect tab.texts(css(".had"))
+    == ["Melt a hole in the frost with Col", "Hold the pegs in the yard"]
+  tab.click("Sleep, and wake another night")
+  for one in [tab, wake()] {
+    expect one.texts(css("#keepsakes button")) == ["Col’s penny For Kit, at 84. Lies in 7 and 84."]
+    expect one.attribute("Col’s penny", "aria-description") == "For Kit, at 84. Lies in 7 and 84."
+    expect chosen(one) == [] and one.count(css(".names button:enabled")) == 6
+    expect one.count(css(".pillow")) == 0
+  }
+}
+
+test "a keepsake can be changed or taken out until the first reach, and a fresh tab has none" {
+  set_time_limit(2m)
+  tab = wake()
+  store_had(tab, earning_all)
+  for (title, due) in [
+    ("A twist of salt", 1), ("Josie’s comb", 1), ("Josie’s comb", 0), ("Col’s penny", 1),
+  ] {
+    tab.click(title)
+    expect chosen(tab) == List.filled(due, "{title}")
+    expect tab.count(css(".pillow button")) == due
+      and tab.count(css(".names button")) == 6 - 6 * due
+  }
+
+  expect chosen(wake()) == []
+  tab.click("Pace to the door")
+  expect tab.count(css("#keepsakes, .to-offer, .names")) == 0
+  expect tab.texts(css("#bedtime, #calling")) == [
+    "Col’s penny went under the pillow. For Kit, at 84. Lies in 7 and 84.",
+    "The penny is for Kit, at 84.",
+  ]
+}
+
+test "the penny is lost by feeling for it too soon, or too late" {
+  set_time_limit(2m)
+  notice: List<Text> = [
+    "The penny can’t reach Kit tonight. It will keep for another night.",
+    "The penny can’t reach Kit tonight.",
+  ]
+  tab = wake_with(:penny)
+  tab.click("Remember The garden room")
+  expect pillow_hint(tab) == "it’s there, in 2 of 6" and notices(tab) == []
+  tab.click("Feel under the pillow")
+  expect tab.has_text(css(".sensation"), "No penny.") and tab.count(css(".farewell")) == 2
+  expect standing(tab) == ["20", "29", "43", "66"] and notices(tab) == notice
+  expect pillow_hint(tab) == "You know: it isn’t there"
+
+  tab.click("Start another night")
+  expect chosen(tab) == ["Col’s penny"]
+  tab.click("Pace to the door")
+  expect standing(tab) == ["7", "29", "43", "84"] and notices(tab) == []
+  tab.click("Feel for a switch")
+  expect standing(tab) == ["7", "84"] and notices(tab) == notice
+  expect tab.is_disabled("Feel under the pillow")
+  expect tab.texts(css(".pillow small")) == ["It’s too late to find it tonight"]
+
+  tab.click("Count the stairs")
+  wait(6s)
+  expect tab.has_text(role(:status), "Gasworks Terrace.")
+  expect tab.count(css(".pastimes button:enabled")) == 3
+}
+
+test "the page says at once that the clip can't reach Bosun, although Shingle End stands" {
+  set_time_limit(2m)
+  tab = wake_with(:clip)
+  tab.click("Feel under the pillow")
+  expect tab.has_text(css(".sensation"), "It is there: the clip")
+    and standing(tab) == ["29", "43", "66"]
+  expect tab.is_visible("The clip can’t reach Bosun tonight.")
+  expect pillow_hint(tab) == "You know: it’s there"
+
+  tab.click("Start another night")
+  for label in ["Feel for a switch", "Reach across the bed", "Feel under the pillow"] {
+    tab.click(label)
+    expect notices(tab) == []
+  }
+
+  wait(6s)
+  expect tab.has_text(role(:status), "Shingle End.") and tab.is_enabled("Give Bosun the clip")
+}
+
+test "a keepsake that's under the pillow when the album is cleared can still be taken out" {
+  tab = wake_with(:salt)
+  tab.store(:local, "pastimes", none)
+  tab.click("A twist of salt")
+  expect offered(tab) == [] and tab.is_enabled("Call Mam")
+}
