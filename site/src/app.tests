@@ -165,7 +165,7 @@ test "a home that was held and lost isn't still held on the next night" {
 
 pub fn expect_new_night(tab: BrowserTab) {
   wait(10s)
-  expect standing(tab).size == 6 and tab.count(css("#choices button:enabled")) == 14
+  expect standing(tab).size == 6 and tab.count(css("#choices button:enabled:not(.to-offer)")) == 14
   expect tab.count(css(".sensation, .morning, #recollection")) == 0
 }
 

@@ -1,6 +1,8 @@
 import random
 import test_tabs { BrowserTab, css, role, wait }
+import ./album { store_had }
 import ./app { expect_in_view, expect_new_night, reach_morning, standing, wake }
+import ./keepsakes_view { chosen, earning_all, offered, wake_with }
 import ./mornings
 import ./telling
 
@@ -165,4 +167,58 @@ test "a saved keepsake comes back only if it has been earned" {
   saved = json.encode(Story(keepsake: :salt).moves())
   expect story_in(saved, [:penny, :salt]).tonight.keepsake == :salt
   expect story_in(saved, [:penny]).tonight.keepsake is none
+}
+
+test "a reload keeps the keepsake, its finding and its gift" {
+  set_time_limit(2m)
+  tab = wake_with(:salt)
+  reload(tab)
+  expect chosen(tab) == ["A twist of salt"]
+  tab.click("Feel under the pillow")
+  reload(tab)
+  expect standing(tab) == ["29", "66", "84"]
+    and tab.is_visible("You have the salt, for Anselm, at 29.")
+  expect offered(tab) == [] and tab.count(css(".names")) == 0
+
+  tab.click("Count the stairs")
+  expect standing(tab) == ["29", "84"]
+  tab.click("Feel for a switch")
+  wait(6s)
+  tab.click("Give Anselm the salt")
+  reload(tab)
+  expect tab.is_visible(mornings.passage(:boat, :gift))
+    and tab.is_visible("There is time for one more.")
+  expect tab.is_disabled("Give Anselm the salt")
+
+  tab.click("Start another night")
+  reload(tab)
+  expect offered(tab) == ["A twist of salt"] and chosen(tab) == []
+}
+
+test "a saved call with a keepsake, or a gift that wasn't found, gives a new night, and the album stays" {
+  set_time_limit(4m)
+  tab = wake()
+  tab.store(:local, "mornings", `{"mornings":["boat","cottage"]}`)
+  store_had(tab, [earning_all[2], earning_all[4]])
+  had = tab.stored(:local, "pastimes")
+  carrying = `{"keepsake":"feather","reaches":[{"sense":"stairs"}],"is_light":false,"pastimes":[],"is_recalling":false}`
+  unfound = `{"keepsake":"feather","reaches":[{"sense":"stairs"},{"sense":"paces"},{"sense":"switch"}],"is_light":true,"pastimes":["lingering"],"is_recalling":false}`
+  for damaged in [
+    carrying.replace(`{"sense":"stairs"}`, `{"call":"mam"}`),
+    carrying.replace("feather", "penny"),
+    unfound.replace("lingering", "gift"),
+  ] {
+    tab.store(:session, key, damaged)
+    reload(tab)
+    expect tab.count(css(".sensation, .morning")) == 0 and standing(tab).size == 6
+    expect offered(tab) == ["A heron’s feather", "A twist of salt"] and chosen(tab) == []
+    expect tab.texts(css(".tally")) == ["2 of 6 mornings"] and tab.stored(:local, "pastimes") == had
+  }
+
+  // Each was one word from a save that opens.
+  for (whole, answers) in [(carrying, 1), (unfound, 3)] {
+    tab.store(:session, key, whole)
+    reload(tab)
+    expect tab.count(css(".sensation")) == answers
+  }
 }

@@ -10,6 +10,11 @@ pub view MorningSoFar(today: Morning) {
   <section class="passage morning" id="morning">
     <h2>"The light comes on"</h2>
     <p>{mornings.opening(today.home)}</p>
+    if tale.tonight.keepsake is some(carried) and carried.destination == today.home {
+      <p class="aside" id="gift">
+        {if today.has_gift { mornings.in_hand(carried) } else { mornings.empty_handed(carried) }}
+      </p>
+    }
   </section>
   for pastime in today.spent {
     <section class="passage morning" id="pastime-{pastime.name}">
@@ -20,7 +25,11 @@ pub view MorningSoFar(today: Morning) {
       }
       if today.is_over() and today.spent.last() == pastime {
         <p class="closing">{mornings.closing(today.home)}</p>
-        if album.is_complete { <p class="last-words">{mornings.last_words}</p> }
+        if today.spent.has(:gift) and album.is_all_given {
+          <p class="last-words">{mornings.last_words_of_giving}</p>
+        } else if album.is_complete {
+          <p class="last-words">{mornings.last_words}</p>
+        }
       }
     </section>
   }
@@ -32,7 +41,11 @@ pub view Pastimes(today: Morning) {
       match today.spent.size {
         0 => "The morning has room for two of these."
         1 => "There is time for one more."
-        else => if today.has_gift { "The others will have to keep." } else { "The other will have to keep." }
+        else => if today.has_gift {
+          "The others will have to keep."
+        } else {
+          "The other will have to keep."
+        }
       }
     </p>
     for pastime in Pastime.all.filter(one => today.offers(one)) {

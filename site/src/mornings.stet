@@ -51,7 +51,7 @@ pub table passage(home: Home, pastime: Pastime) -> Str {
   :boat    | :lingering => "The sun gets in off the water and shakes out a net above the bed. Anselm explains it: the angles, the word for it in German. You say you had thought it was just nice. He considers this for some time. “Yes,” he says. “Also that.”"
   :boat    | :breakfast => "The galley holds one, so you both stand in it. He grinds the beans for forty turns, counting under his breath, and then does something with his back to you. You ask what. He says that if he told you, you would have no further use for him."
   :boat    | :outdoors  => "Mist to the knee, and a heron standing in it like a man waiting for a shop to open. You could untie two ropes and live somewhere else by lunch. “Where to?” says Anselm. You say here is all right for today. You will say it for six years."
-  :boat    | :gift      => "You put it on the galley table, next to Anselm’s hand. He undoes the paper, sees the salt, and goes slowly red to the ears. “Who told you?” Nobody, you say. It only took thirty-seven years. “Then what am I for?” You twist it shut again. You say that you will go on asking, and he is to go on not telling you, for as long as he possibly can."
+  :boat    | :gift      => "You put the twist of paper on the galley table, next to Anselm’s hand. He undoes it, sees the salt, and goes slowly red to the ears. “Who told you?” Nobody, you say. It only took thirty-seven years. “Then what am I for?” You twist it shut again. You say that you will go on asking, and he is to go on not telling you, for as long as he possibly can."
   :avenue  | :lingering => "One sheet, nine safety pins, a wreath of bay leaves from the jar. She stands with her arms out, furious, telling you that everyone else’s will be proper. Her neck smells of sleep. You take much longer over the last pin than any pin could need."
   :avenue  | :breakfast => "He knocks on the bottom of it and listens like a doctor. It is, at last, after four years, quite good. Everybody is talking, and the radio too. You give Josie the heel, and say you don’t like it, and then you put down the knife and stand there for a moment."
   :avenue  | :outdoors  => "A tall man with bicycle clips and a small girl go off across the wet grass to the shed, arguing about lions. On the real Tuesday you went straight in to do the dishes. This time you stay, and so you find out that halfway there he turns round to look for you."
@@ -64,6 +64,15 @@ pub table passage(home: Home, pastime: Pastime) -> Str {
   :annex   | :breakfast => "Four steps, and you use the rail, since nobody is looking. Josie stands behind you with the comb. She has gone grey at the parting, your little girl, and she pulls as if she were mooring something. “Hold still,” she says. “I’m not hurting you.” You say no, she isn’t."
   :annex   | :outdoors  => "Each blob has a full stop in it, and some of the full stops have turned into commas. Kit wants to know whether a frog remembers being a tadpole. Not in the daytime, you say. But you think that sometimes, if it wakes in the night, it feels about for its tail."
   :annex   | :gift      => "In your room, you put the penny in Kit’s hand. “What does it buy?” A hole, you say, and then you have to explain that there used to be frost on the inside. Kit warms it in an armpit, without being told, and holds it up to one eye. “I can’t see anything. Do you want it back?” No, you say. Have the longer turn."
+}
+
+// One of these two follows the opening, in the home that the night's keepsake is for.
+pub fn in_hand(keepsake: Keepsake) -> Text {
+  "You open your hand, and the {keepsake.name} is still in it. You could give it to {keepsake.recipient.spoken}."
+}
+
+pub fn empty_handed(keepsake: Keepsake) -> Text {
+  "{keepsake.recipient.spoken} can’t have the {keepsake.name} today. You did not find it under the pillow in the dark, and by daylight there is nothing there."
 }
 
 // This follows the pastime that earns a keepsake, however often it's had.
@@ -83,3 +92,6 @@ pub table closing(home: Home) -> Str {
 
 // This ends a morning once all six have been found.
 pub const last_words = "That is all six. You used to think that you had left each one for the next. But the same hand goes out in the same dark, and they are all still there, one inside another, with everybody home. It only depends what you reach for."
+
+// Once all six keepsakes have been given, this ends a morning with a gift instead.
+pub const last_words_of_giving = "That is all six given. You used to think that it only ran one way, each home handing on to the next and getting nothing back. But everybody has something now, and not one of them asked how you got it through the dark. Your hands are empty. They were only ever for carrying. You turn the pillow to the cool side."

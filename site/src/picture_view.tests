@@ -1,10 +1,13 @@
 import test_tabs { BrowserTab, TestColor, css, open_blank_tab, wait }
+import ./album { store_had }
 import ./app { reach_morning, wake }
 import ./homes { Home, Reach }
+import ./keepsakes { Keepsake }
+import ./keepsakes_view { earning_all }
 import ./model/solid { Color, Solid }
 import ./model/staging { Figure }
 import ./model/walk
-import ./morning { Morning, Pastime, morning_in, way_to }
+import ./morning { Morning, Pastime, gift_morning_in, morning_in, way_to, way_to_give }
 import ./mornings
 import ./night { Night, night_after }
 import ./picture/camera { Camera }
@@ -36,7 +39,8 @@ fn still_camera(canvas: Area, cue: Cue, home: Home) -> Camera {
 
 // The color that's painted at a point of a home's plan, once these reaches have played out.
 fn color_on(tab: BrowserTab, reaches: [Reach], home: Home, point: Point) -> TestColor {
-  tonight = night_after(reaches)
+  keepsake = Keepsake.all.first_where(one => reaches.has(:pillow(one)))
+  tonight = night_after(reaches, keepsake: keepsake)
   shown = Cue { night: tonight, today: Morning.after(tonight) }
   at = still_camera(canvas_of(tab), shown, home).pixel(point)
   tab.color_at(css("canvas"), at.x, at.y)
@@ -329,5 +333,38 @@ test "after a reload the morning goes on from where it stood, and ends with you 
   tab.reload()
   tab.set_frame_rate(2)
   wait(1s)
+  expect missing_from(tab, today, 3) == []
+}
+
+test "finding a keepsake leaves a glint round the pillow" {
+  tab = open_still_tab()
+  store_had(tab, earning_all)
+  tab.click("A bicycle clip")
+  ray = Point(0.314, -0.296)
+  expect color_on(tab, [], :cottage, ray).a < 60
+  tab.click("Feel under the pillow")
+  wait(1s)
+  expect is_close(color_on(tab, [:pillow(:clip)], :cottage, ray), 127, 184, 245)
+}
+
+test "in every gift's scene, and the ending after it, each person can be seen" {
+  set_time_limit(8m)
+  keepsake = each(Keepsake.all)
+  tab = open_still_tab()
+  tab.set_frame_rate(1)
+  store_had(tab, earning_all)
+  tab.click(keepsake.title)
+  for reach in way_to_give(keepsake) { tab.click(telling.label(reach)) }
+
+  wait(6s)
+  var today = gift_morning_in(keepsake.destination)
+  for pastime in [Pastime.outdoors, :gift] {
+    today.spend(pastime)
+    tab.click(mornings.invitation(today.home, pastime))
+  }
+
+  wait(1s)
+  expect missing_from(tab, today, 2) == []
+  wait(14s)
   expect missing_from(tab, today, 3) == []
 }

@@ -54,7 +54,7 @@ pub table scene(home: Home, pastime: Pastime?) -> Scene {
   :terrace | some(:lingering) => Scene([(1.9, 0.9)], [(5.4, 2.0), (2.85, 0.5)])
   :terrace | some(:breakfast) => Scene(terrace_stairs, [(7.65, 2.05), (5.6, 3.4)])
   :terrace | some(:outdoors)  => Scene(terrace_back_door + [(3.8, 3.9), (3.4, 5.2)], [(1.9, 5.1), (5.6, 3.4)])
-  :terrace | some(:gift) => Scene(terrace_stairs[..4] + [(7.3, 1.25), (6.2, 1.25)], [(5.2, 1.55), (1.3, 2.5)])
+  :terrace | some(:gift) => Scene(terrace_stairs[..] + [(7.3, 3.9), (6.6, 3.95)], [(5.45, 3.95), (1.3, 2.5)])
   :bakery  | none             => Scene([], [(1.35, 1.0)])
   :bakery  | some(:lingering) => Scene([(3.6, 1.5)], [(2.25, 1.85)])
   :bakery  | some(:breakfast) => Scene(bakery_stairs + [(1.5, 5.3), (1.8, 5.35)], [(3.4, 5.1)])
