@@ -19,7 +19,10 @@ pub live held = bookmark.so_far.held
 pub live stranded = errand.stranded(@tonight)
 
 // The one that's under the pillow can always be taken out, even if the album has just been cleared.
-pub live offered = Keepsake.all.filter(keepsake => @tonight.steps.is_empty() and (album.earned.has(keepsake) or @tonight.keepsake == keepsake))
+pub live offered = Keepsake.all.filter(
+  keepsake => @tonight.steps.is_empty()
+    and (album.earned.has(keepsake) or @tonight.keepsake == keepsake)
+)
 
 pub var nights_slept = 0
 var has_reached_since_loading = false

@@ -12,9 +12,12 @@ fn fidget(tab: BrowserTab) {
   tab.hover(css("canvas"))
   tab.click("Chimes")
   for _ in 0..tab.count(css("button:enabled")) { tab.press("tab") }
-  tab.click("How the dark answers")
-  tab.press("escape")
-  tab.press("escape")
+  for tool in ["How the dark answers", "The album"] {
+    tab.click(tool)
+    tab.press("escape")
+    tab.press("escape")
+  }
+
   tab.hide()
   wait(1h)
   tab.show()

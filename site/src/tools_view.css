@@ -2,3 +2,8 @@
 .tools button { color: var(--faint) }
 
 p { color: inherit }
+
+/* Four buttons have to fit beside the title, in the room that three had. */
+@media (max-width: 24rem), (max-width: 48rem) and (max-height: 34rem) {
+  .tools :global(button) { width: 1.6rem; min-width: 0 }
+}

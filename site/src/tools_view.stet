@@ -2,10 +2,12 @@
 import icons { Icon }
 import widgets/dialog
 import widgets/tooltips
+import ./album_view { AlbumDialog }
 import ./chimes
 import ./tale
 
 pub view Tools() {
+  var shows_album = false
   var shows_help = false
 
   fn toggle_chimes() {
@@ -24,6 +26,9 @@ pub view Tools() {
       <Icon name={if chimes.is_on { icons.volume_2 } else { icons.volume_x }}/>
     </button>
     <StartOverButton/>
+    <button class="ghost icon" aria-label="The album" data-tip="The album" on.click={@shows_album = true}>
+      <Icon name={icons.book_open}/>
+    </button>
     <button
       class="ghost icon"
       aria-label="How the dark answers"
@@ -34,6 +39,7 @@ pub view Tools() {
     </button>
   </div>
   <tooltips.Tooltips/>
+  if @shows_album { <AlbumDialog on.close={@shows_album = false}/> }
   if @shows_help { <Help on.close={@shows_help = false}/> }
 }
 
