@@ -1,4 +1,4 @@
-import test_tabs { css }
+import test_tabs { css, role }
 import ./app { wake }
 import ./homes { Home, Reach, all_reaches }
 import ./night { Night, night_after }
@@ -19,7 +19,7 @@ fn is_advised(tonight: Night, goal: Home, reach: Reach) -> Bool {
 test "the help gives the advice that's tested here" with test_tabs {
   tab = wake()
   tab.click("How the dark answers")
-  expect tab.texts(css("dialog p")).last() == advice
+  expect tab.texts(css("#aiming")) == [advice]
 }
 
 test "the help doesn't tell you to call Josie when that would lose the garden room" {
@@ -48,4 +48,16 @@ fn expect_to_wake_in(goal: Home, tonight: Night) {
 
 test "the help always has a next step, and every way of following it ends in the home you want" {
   expect_to_wake_in(each(Home.all), Night())
+}
+
+test "the help explains keepsakes, and opens at its title on a short phone" with test_tabs {
+  tab = wake()
+  tab.resize(320, 568)
+  tab.set_reduced_motion(true)
+  tab.click("How the dark answers")
+  for rule in ["you can call no name", "In a tie, it is there.", "wake in the home it is for"] {
+    expect tab.has_text(role(:dialog), rule)
+  }
+
+  expect tab.bounding_box(css("#help-title")).y >= tab.bounding_box(role(:dialog)).y
 }
