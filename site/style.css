@@ -139,6 +139,7 @@ h1 { margin: 0; font-size: 1.7rem; font-weight: 400; letter-spacing: 0.01em }
   #choices .aside { margin: 0.1rem 0 }
   #choices .senses, #choices .names, #choices .pastimes { gap: 0.15rem }
   #choices button { min-height: 1.9rem }
+  #choices .with-gift button { min-height: 1.65rem }
 }
 
 /* A short window has no room to stack them, and the picture would be scrolled out of sight. */

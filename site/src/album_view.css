@@ -24,6 +24,7 @@ li { margin: 0; padding: 0.25rem 0; border-top: 1px solid var(--rule) }
 li > small, .unhad { color: var(--faint) }
 
 details, summary { margin: 0; padding: 0; border: 0; font-weight: 400 }
+summary { scroll-margin-top: 4rem }
 summary :global(svg) { display: inline; width: 0.9em; height: 0.9em; margin-left: 0.4em; vertical-align: -0.1em }
 
 p { margin: 0.3rem 0; color: inherit }

@@ -229,7 +229,7 @@ test "on a phone that's held sideways, the plans are in view as one of them is e
 }
 
 // Phones both ways up, a zoomed laptop, and each side of the style sheet's breakpoints.
-const windows = [
+pub const windows = [
   (320, 568),
   (375, 553),
   (390, 672),

@@ -1,9 +1,11 @@
-import test_tabs { BrowserTab, css, role, wait }
+import test_tabs { BrowserTab, css, open_blank_tab, role, wait }
 import ./album { store_had }
-import ./app { reach_morning, standing, wake }
+import ./app { expect_in_view, reach_morning, standing, wake, windows }
 import ./homes { Home }
 import ./keepsakes { Keepsake }
-import ./morning { Pastime }
+import ./morning { Pastime, way_to_give }
+import ./mornings
+import ./telling
 
 with test_tabs
 
@@ -131,4 +133,81 @@ test "a keepsake that's under the pillow when the album is cleared can still be 
   tab.store(:local, "pastimes", none)
   tab.click("A twist of salt")
   expect offered(tab) == [] and tab.is_enabled("Call Mam")
+}
+
+fn phone(width: Int, height: Int) -> BrowserTab {
+  tab = open_blank_tab()
+  tab.add_touch_screen()
+  tab.resize(width, height)
+  tab.set_reduced_motion(true)
+  tab.visit("/")
+  tab.set_frame_rate(1)
+  store_had(tab, earning_all)
+  tab
+}
+
+fn expect_in_story(tab: BrowserTab, keepsake: Keepsake) {
+  (story, button) = (tab.bounding_box(css("#story")), tab.bounding_box(keepsake.title))
+  expect story.y <= button.y + 0.5 and button.y + button.height <= story.y + story.height + 0.5
+}
+
+test "on a short phone, each of the six keepsakes can be chosen by touch and by keyboard" {
+  set_time_limit(8m)
+  (width, height) = each((375, 553), (320, 568))
+  tab = phone(width, height)
+  expect_in_view(tab, "#waking", height)
+  tab.tap("Take a keepsake")
+  expect_in_view(tab, "#keepsakes button", height)
+  for keepsake in Keepsake.all {
+    tab.tap(keepsake.title)
+    expect chosen(tab) == [keepsake.title]
+    wait(1s)
+  }
+
+  tab.press_in("Change keepsake", "enter")
+  expect_in_view(tab, "#keepsakes button", height)
+  for keepsake in Keepsake.all {
+    tab.press("tab")
+    tab.press("enter")
+    expect tab.is_focused(keepsake.title) and chosen(tab) == [keepsake.title]
+    expect_in_story(tab, keepsake)
+  }
+}
+
+fn expect_errand_in_view(keepsake: Keepsake, width: Int, height: Int) {
+  (tab, home) = (phone(width, height), keepsake.destination)
+  tab.click(keepsake.title)
+  tab.click("Remember {home.title}")
+  expect_in_view(tab, "#recollection p", height)
+  for index, reach in way_to_give(keepsake) {
+    tab.click(telling.label(reach))
+    expect_in_view(tab, "#step-{index} p", height)
+  }
+
+  wait(4s)
+  expect_in_view(tab, "#morning p", height)
+  for pastime in [Pastime.gift, :breakfast] {
+    tab.click(mornings.invitation(home, pastime))
+    expect_in_view(tab, "#pastime-{pastime.name} p", height)
+  }
+
+  tab.click("Sleep, and wake another night")
+  expect_in_view(tab, "#waking", height)
+
+  // This strands the penny, the feather and the clip.
+  tab.click(keepsake.title)
+  tab.click("Feel under the pillow")
+  expect_in_view(tab, "#step-0 p", height)
+}
+
+test "on a short phone, each keepsake's night, gift and ending leave everything in view" {
+  set_time_limit(8m)
+  (width, height) = each((375, 553), (320, 568))
+  expect_errand_in_view(each(Keepsake.all), width, height)
+}
+
+test "in a window of any shape, a night with a keepsake and its gift leave everything in view" {
+  set_time_limit(8m)
+  (width, height) = each(windows)
+  expect_errand_in_view(:note, width, height)
 }

@@ -36,7 +36,7 @@ pub view MorningSoFar(today: Morning) {
 }
 
 pub view Pastimes(today: Morning) {
-  <div class="pastimes" role="group" aria-labelledby="time-left">
+  <div class="pastimes" class.with-gift={today.has_gift} role="group" aria-labelledby="time-left">
     <p class="aside" id="time-left">
       match today.spent.size {
         0 => "The morning has room for two of these."

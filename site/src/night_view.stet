@@ -20,7 +20,9 @@ pub view NightSoFar() {
     <Answer step={step} id="step-{index}"/>
   }
   if tale.stranded is some(keepsake) {
-    <p class="passage aside" id="stranded">"{telling.out_of_reach(keepsake)} It will keep for another night."</p>
+    <p class="passage aside" id="stranded">
+      "{telling.out_of_reach(keepsake)} It will keep for another night."
+    </p>
   }
   if tale.held is some(home) {
     <Recollection home={home} key={home}/>
@@ -87,7 +89,11 @@ fn how_it_goes(carried: Keepsake) -> Text {
   if tale.tonight.steps.is_empty() { return "The {carried.name} is under the pillow." }
   if tale.stranded is some(keepsake) { return telling.out_of_reach(keepsake) }
   whose = "for {carried.recipient.spoken}, at {carried.destination.age}"
-  if errand.is_found(tale.tonight) { "You have the {carried.name}, {whose}." } else { "The {carried.name} is {whose}." }
+  if errand.is_found(tale.tonight) {
+    "You have the {carried.name}, {whose}."
+  } else {
+    "The {carried.name} is {whose}."
+  }
 }
 
 view ReachButton(reach: Reach, words: Str) {

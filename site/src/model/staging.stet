@@ -54,32 +54,32 @@ pub table scene(home: Home, pastime: Pastime?) -> Scene {
   :terrace | some(:lingering) => Scene([(1.9, 0.9)], [(5.4, 2.0), (2.85, 0.5)])
   :terrace | some(:breakfast) => Scene(terrace_stairs, [(7.65, 2.05), (5.6, 3.4)])
   :terrace | some(:outdoors)  => Scene(terrace_back_door + [(3.8, 3.9), (3.4, 5.2)], [(1.9, 5.1), (5.6, 3.4)])
-  :terrace | some(:gift) => Scene(terrace_stairs[..] + [(7.3, 3.9), (6.6, 3.95)], [(5.45, 3.95), (1.3, 2.5)])
+  :terrace | some(:gift)      => Scene(terrace_stairs[..] + [(7.3, 3.9), (6.6, 3.95)], [(5.45, 3.95), (1.3, 2.5)])
   :bakery  | none             => Scene([], [(1.35, 1.0)])
   :bakery  | some(:lingering) => Scene([(3.6, 1.5)], [(2.25, 1.85)])
   :bakery  | some(:breakfast) => Scene(bakery_stairs + [(1.5, 5.3), (1.8, 5.35)], [(3.4, 5.1)])
   :bakery  | some(:outdoors)  => Scene(bakery_door + [(5.8, 7.1)], [(6.6, 5.6)])
-  :bakery | some(:gift) => Scene([(2.6, 2.15)], [(2.7, 1.1)])
+  :bakery  | some(:gift)      => Scene([(2.6, 2.15)], [(2.7, 1.1)])
   :boat    | none             => Scene([], [(5.75, 1.45)])
   :boat    | some(:lingering) => Scene([(7.9, 1.75)], [(6.85, 1.8)])
   :boat    | some(:breakfast) => Scene([(5.0, 1.8), (4.0, 1.3)], [(2.9, 1.25)])
   :boat    | some(:outdoors)  => Scene([(5.0, 1.8), (0.6, 1.8)], [(1.1, 0.75)])
-  :boat | some(:gift) => Scene([(5.0, 1.8), (4.1, 1.95)], [(4.35, 1.0)])
+  :boat    | some(:gift)      => Scene([(5.0, 1.8), (4.1, 1.95)], [(4.35, 1.0)])
   :avenue  | none             => Scene([], [(2.65, 1.25), (1.9, 4.8)])
   :avenue  | some(:lingering) => Scene(avenue_stairs[..2] + [(3.75, 4.0), (2.8, 4.0), (2.4, 4.5)], [(5.4, 3.3), (1.35, 5.05)])
   :avenue  | some(:breakfast) => Scene(avenue_stairs, [(5.3, 3.7), (6.7, 3.75)])
   :avenue  | some(:outdoors)  => Scene(avenue_back_door + [(7.6, 4.9)], [(5.1, 6.6), (6.4, 6.6)])
-  :avenue | some(:gift) => Scene(avenue_stairs[..4] + [(7.4, 1.25), (6.3, 1.25)], [(5.2, 1.5), (1.9, 4.8)])
+  :avenue  | some(:gift)      => Scene(avenue_stairs[..4] + [(7.4, 1.25), (6.3, 1.25)], [(5.2, 1.5), (1.9, 4.8)])
   :cottage | none             => Scene([], [(2.1, 2.3)])
   :cottage | some(:lingering) => Scene([(2.1, 2.5), (1.1, 2.55)], [(2.4, 2.35)])
   :cottage | some(:breakfast) => Scene(cottage_door + [(2.4, 4.55), (1.1, 4.55)], [(2.9, 4.6)])
   :cottage | some(:outdoors)  => Scene(cottage_porch + [(8.5, 4.9), (8.6, 4.4)], [(9.0, 2.9)])
-  :cottage | some(:gift) => Scene(cottage_door + [(3.1, 3.7)], [(2.3, 4.55)])
+  :cottage | some(:gift)      => Scene(cottage_door + [(3.1, 3.7)], [(2.3, 4.55)])
   :annex   | none             => Scene([], [(1.2, 1.1), (0.9, 5.6)])
   :annex   | some(:lingering) => Scene([(3.05, 4.4)], [(1.2, 1.1), (3.1, 5.6)])
   :annex   | some(:breakfast) => Scene([(1.6, 5.6), (0.7, 5.5), (0.7, 2.8), (1.8, 2.4)], [(0.65, 2.35), (4.2, 2.1)])
   :annex   | some(:outdoors)  => Scene(annex_garden_door + [(6.2, 4.8)], [(1.2, 1.1), (7.4, 4.5)])
-  :annex | some(:gift) => Scene([(2.9, 4.9)], [(1.2, 1.1), (2.1, 5.75)])
+  :annex   | some(:gift)      => Scene([(2.9, 4.9)], [(1.2, 1.1), (2.1, 5.75)])
 }
 
 pub table ending(home: Home) -> Scene {
