@@ -49,11 +49,16 @@ fn way_to_gift(night: Night) -> List<Reach>? {
   }
 
   if brings_gift(night) { return [] }
-  for reach in all_reaches {
+  for at, reach in all_reaches {
+    invariant every run: List<Reach> {
+      if run.first() is some(next) and all_reaches[..at].has(next) { not leads_to_gift(night, run) }
+    }
+
     var later = copy night
     if later.dare(reach) and way_to_gift(later) is some(rest) { return [reach] + rest }
   }
 
+  prove every reach: Reach { all_reaches.has(reach) }
   none
 }
 

@@ -1,7 +1,7 @@
 // The rules of a night. No home is picked in advance: the tale only ever commits to what it has
 // already said.
 import ./homes { Home, Name, Reach, Sensation, Sense }
-import ./keepsakes { Keepsake }
+import ./keepsakes { Keepsake, lies_in }
 
 pub data Step { reach: Reach, sensation: Sensation, erased: List<Home> }
 
@@ -191,6 +191,25 @@ proof fn is_voice_or_silence(possible: [Home], name: Name) {
   claim voices + preserved(possible, :call(name), :silence(name)) == possible.size
 
   if not possible.is_empty() { is_voice_or_silence(possible[..possible.size - 1], name) }
+}
+
+// A keepsake is there just when it lies in at least half of the homes that are left.
+pub proof fn is_found_by_half(possible: [Home], keepsake: Keepsake) {
+  require not possible.is_empty()
+
+  spec having = possible.count(home => lies_in(keepsake, home))
+  claim (choose_answer(possible, :pillow(keepsake)) == :found(keepsake))
+    == (2 * having >= possible.size)
+
+  is_found_or_missing(possible, keepsake)
+}
+
+proof fn is_found_or_missing(possible: [Home], keepsake: Keepsake) {
+  spec having = possible.count(home => lies_in(keepsake, home))
+  claim preserved(possible, :pillow(keepsake), :found(keepsake)) == having
+  claim preserved(possible, :pillow(keepsake), :missing(keepsake)) == possible.size - having
+
+  if not possible.is_empty() { is_found_or_missing(possible[..possible.size - 1], keepsake) }
 }
 
 // A hint's count never misleads. If its home is kept, it's the number of homes that are left. The

@@ -159,7 +159,9 @@ pub fn Story.replay(moves: Moves) -> Story? {
     invariant identical(story.tonight, at_dawn.tonight) and story.held is none
     invariant (story.today is none) == (at_dawn.today is none)
     invariant every morning: Morning {
-      if morning.spent == moves.pastimes and story.today is some(today) {
+      if morning.spent == moves.pastimes
+          and story.today is some(today)
+          and today.has_gift == morning.has_gift {
         today.spent == moves.pastimes[..at]
       }
     }
