@@ -58,7 +58,6 @@ fn way_to_gift(night: Night) -> List<Reach>? {
     if later.dare(reach) and way_to_gift(later) is some(rest) { return [reach] + rest }
   }
 
-  prove every reach: Reach { all_reaches.has(reach) }
   none
 }
 

@@ -224,6 +224,8 @@ pub proof fn is_hint_borne_out(night: Night, home: Home, reach: Reach) {
   answer = choose_answer(night.possible, reach)
   prove left == night.possible.filter(other => other.answer(reach) == answer)
   prove left.size == preserved(night.possible, reach, answer)
+
+  // The held home is kept just when its answer is the one that's given.
   prove left.has(home) == (home.answer(reach) == answer)
 }
 
@@ -248,6 +250,7 @@ pub fn Night.replay(keepsake: Keepsake?, reaches: [Reach]) -> Night? {
 
   var replayed: Night? = Night(keepsake: keepsake)
   for at, reach in reaches {
+    // The loop plays the same night as `played` does, a reach at a time.
     invariant identical(replayed, played(keepsake, reaches[..at]))
     invariant if replayed is some(night) {
       night.keepsake == keepsake and night.reaches() == reaches[..at]
