@@ -1,6 +1,7 @@
 import test_tabs { BrowserTab, css, role }
-import ./app { wake }
+import ./app { standing, wake }
 import ./homes { all_reaches }
+import ./keepsakes_view { wake_with }
 import ./night { Night, all_nights }
 
 // Each button, and what it finds in each home from the earliest to the last. It's written by hand,
@@ -119,6 +120,61 @@ test "in every position the page shows the right homes, answers and hints, which
     expect_answers(tab, tonight)
 
     // With no answer yet there's nothing to start over, and only the last home to let go of.
+    tab.click(
+      if tonight.steps.is_empty() { "Remember The garden room" } else { "Start another night" }
+    )
+  }
+}
+
+// What the pillow's button should say. `ages` are those of the homes that the keepsake lies in.
+fn due_pillow(ages: [Int], tonight: Night, held: Home?) -> Choice {
+  (having, left) = (tonight.possible.count(home => ages.has(home.age)), tonight.possible.size)
+  is_felt = tonight.reaches().any(reach => reach is :pillow(_))
+  words = if having == 0 {
+    " You know: it isn’t there"
+  } else if having == left {
+    if is_felt { " You know: it’s there" } else { " It’s too late to find it tonight" }
+  } else if held is some(home) {
+    if ages.has(home.age) {
+      " it’s there, in {having} of {left}"
+    } else {
+      " it isn’t there, in {left - having} of {left}"
+    }
+  } else {
+    ""
+  }
+
+  Choice { words: "Feel under the pillow{words}", is_enabled: 0 < having < left }
+}
+
+test "in every position with the penny or the salt, the pillow's hint and the notice are right"
+    with test_tabs {
+  set_time_limit(15m)
+  keepsake = each(Keepsake.penny, Keepsake.salt)
+  ages: List<Int> = if keepsake == :penny { [7, 84] } else { [29, 66, 84] }
+  nights = Map
+    .of(
+      all_nights(keepsake: keepsake).reversed(),
+      one => ((one.possible, errand.is_found(one)), one),
+    )
+    .values()
+  expect nights.size == if keepsake == :penny { 43 } else { 46 }
+  batches = nights.chunks(12).list()
+  batch = batches[each(0..batches.size)]
+  tab = wake_with(keepsake)
+  for tonight in batch {
+    for step in tonight.steps { tab.click(telling.label(step.reach)) }
+    expect standing(tab) == tonight.possible.map(home => "{home.age}")
+    expect tab.count(css("#stranded")) == if errand.stranded(tonight) is none { 0 } else { 1 }
+    expect tab.texts(css(".pillow button")) == [due_pillow(ages, tonight, none).words]
+    for home in tonight.possible {
+      tab.click("Remember {home.title}")
+      due = due_pillow(ages, tonight, home)
+      expect tab.texts(css(".pillow button")) == [due.words]
+      expect tab.is_enabled("Feel under the pillow") == due.is_enabled
+    }
+
+    expect_answers(tab, tonight)
     tab.click(
       if tonight.steps.is_empty() { "Remember The garden room" } else { "Start another night" }
     )
