@@ -74,7 +74,7 @@ h1 { margin: 0; font-size: 1.7rem; font-weight: 400; letter-spacing: 0.01em }
 
 #choices { outline: none }
 
-#choices button, #keepsakes button {
+#choices button, #story button {
   height: auto;
   border: 1px solid var(--rule);
   background: none;
@@ -85,7 +85,7 @@ h1 { margin: 0; font-size: 1.7rem; font-weight: 400; letter-spacing: 0.01em }
   transition: border-color 0.2s, background-color 0.2s, opacity 0.8s;
 }
 
-#choices button:hover:enabled, #keepsakes button:hover {
+#choices button:hover:enabled, #story button:hover {
   border-color: var(--faint);
   background: color-mix(in srgb, var(--ink) 7%, transparent);
 }

@@ -10,12 +10,18 @@
 #recollection { padding-left: 0.9rem; border-left: 1px solid; font-size: 0.97rem; animation-duration: 0.4s }
 #recollection h2 { color: inherit }
 
+/* Beside the heading, the way there comes into view with it, and doesn't push the memory down. */
+#recollection:has(:global(.way)) { display: grid; grid-template-columns: 1fr auto; align-items: center; column-gap: 0.3rem }
+#recollection:has(:global(.way)) h2 { text-wrap: wrap }
+#recollection p { grid-column: 1 / -1 }
+
 button { flex-direction: column; gap: 0; min-height: 2.9rem; padding: 0.15rem 0.1rem }
 button span, button small { line-height: 1.1 }
 button small { color: inherit; font-size: 0.82rem; font-style: italic }
 
 @media (max-width: 52rem), (max-height: 34rem) {
   .farewell, #recollection { font-size: 0.88rem }
+  #recollection:has(:global(.way)) h2 { letter-spacing: 0 }
   .senses, .names { gap: 0.2rem }
 
   button { min-height: 2.25rem; padding-block: 0 }

@@ -8,6 +8,7 @@ import ./memories { recollection }
 import ./night { Step }
 import ./tale
 import ./telling
+import ./way_view { WayThere }
 
 pub view NightSoFar() {
   <p class="passage" id="waking">{telling.waking}</p>
@@ -34,6 +35,7 @@ pub view NightSoFar() {
 view Recollection(home: Home) {
   <section class="passage" id="recollection" style.color={ink(home)}>
     <h2>"{home.title}, at {home.age}, with {home.company}"</h2>
+    <WayThere home={home}/>
     <p>{recollection(home)}</p>
   </section>
 }

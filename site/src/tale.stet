@@ -6,6 +6,7 @@ import ./errand
 import ./homes { Home, Reach }
 import ./keepsakes { Keepsake }
 import ./morning { Pastime }
+import ./way
 
 // This leaves time to read the last answer, and to watch the last plan go.
 const wait_for_light = 6s
@@ -17,6 +18,7 @@ pub live tonight = bookmark.so_far.tonight
 pub live today = bookmark.so_far.today
 pub live held = bookmark.so_far.held
 pub live stranded = errand.stranded(@tonight)
+pub live way_back = way.way_back(bookmark.so_far, album.found)
 
 // The one that's under the pillow can always be taken out, even if the album has just been cleared.
 pub live offered = Keepsake.all.filter(
@@ -44,11 +46,21 @@ pub fn choose(keepsake: Keepsake) {
 }
 
 pub fn dare(reach: Reach) {
-  if not bookmark.dare(reach) { return }
+  if bookmark.dare(reach) { tell_answer() }
+}
+
+pub fn find_the_way() {
+  some(:by(run)) = @way_back else return
+  for reach in copy run { _ = bookmark.dare(reach) }
+
+  tell_answer()
+}
+
+fn tell_answer() {
   @has_reached_since_loading = true
   chimes.ring(@tonight.possible)
 
-  // The button that was pressed is now disabled, and can't keep the focus.
+  // The button that was pressed is now disabled or gone, and can't keep the focus.
   Window.focus("choices")
   turn_to_newest()
 }

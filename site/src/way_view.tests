@@ -1,0 +1,134 @@
+import test_tabs { BrowserTab, css, role, wait }
+import ./album { store_had }
+import ./app { reach_morning, standing, wake }
+import ./keepsakes_view { earning_all }
+import ./morning { way_to }
+import ./telling
+
+with test_tabs
+
+const button = "Find the way there"
+
+fn find_all_mornings(tab: BrowserTab) {
+  tab.store(
+    :local,
+    "mornings",
+    `{"mornings":["terrace","bakery","boat","avenue","cottage","annex"]}`,
+  )
+}
+
+// A new night, with all six mornings found, in which these buttons have been pressed.
+fn wake_and_press(labels: [Str]) -> BrowserTab {
+  tab = wake()
+  find_all_mornings(tab)
+  for label in labels { tab.click(label) }
+
+  tab
+}
+
+fn reaches_told(tab: BrowserTab) -> List<Text> { tab.texts(css("[id^=step-] h2")) }
+
+fn expect_light(tab: BrowserTab, home: Home, after: Duration) {
+  wait(after - 1s)
+  expect tab.texts(role(:status)) == ["Only one is left."]
+  wait(1s)
+  expect tab.has_text(role(:status), "{home.title}. You are {home.age},")
+  expect tab.count(css(".pastimes button:enabled")) == 3
+}
+
+test "the button is offered in every tab, just while a home whose morning has been found is held" {
+  set_time_limit(2m)
+  tab = wake()
+  tab.click("Remember Gasworks Terrace")
+  expect tab.count(css(".way")) == 0
+  reach_morning(tab, :terrace)
+  tab.click("Start another night")
+  for one in [tab, wake()] {
+    one.click("Remember Gasworks Terrace")
+    expect one.is_visible(button)
+    one.click("Remember Gasworks Terrace")
+    expect one.count(css(".way")) == 0
+    one.click("Remember Gasworks Terrace")
+    expect one.is_visible(button)
+    one.click("Remember Over the bakery")
+    expect one.count(css(".way")) == 0
+  }
+}
+
+test "the button goes if the album is cleared in another tab" {
+  tab = wake_and_press(["Remember The narrowboat"])
+  expect tab.is_visible(button)
+  tab.store(:local, "mornings", none)
+  expect tab.count(css(".way")) == 0
+}
+
+test "the button makes its reaches at once, each with its passage, and the light comes as usual" {
+  set_time_limit(2m)
+  tab = wake_and_press(["Remember Shingle End"])
+  tab.double_click(button)
+  expect reaches_told(tab) == ["Feel for a switch", "Reach across the bed", "Call Bosun"]
+  expect tab.texts(css(".sensation"))
+    == [telling.prose(:pull_cord), telling.prose(:someone_warm), telling.prose(:voice(:bosun))]
+  expect tab.texts(css(".farewell strong"))
+    == [Home.boat, :avenue, :bakery, :annex, :terrace].map(home => "{telling.denial(home)}")
+  expect standing(tab) == ["66"] and tab.count(css(".way")) == 0
+  expect_light(tab, :cottage, after: 6s)
+}
+
+test "from the start, the button names each home to a screen reader, and leads there" {
+  set_time_limit(4m)
+  home = each(Home.all)
+  tab = wake_and_press(["Remember {home.title}"])
+  expect tab.attribute(button, "aria-description") == "Leads to {home.title}, at {home.age}."
+  tab.click(button)
+  expect reaches_told(tab) == way_to(home).map(telling.label)
+  expect_light(tab, home, after: 6s)
+}
+
+test "part way through a night, the button's reaches follow your own" {
+  set_time_limit(2m)
+  (home, next) = each((Home.avenue, "Call Josie"), (Home.cottage, "Feel for a switch"))
+  tab = wake_and_press(["Lie still and listen", "Remember {home.title}", button])
+  expect reaches_told(tab) == ["Lie still and listen", next, "Count the stairs"]
+  expect tab.has_text(css("#step-1"), telling.prose(:voice(:josie))) == (home == :avenue)
+  expect_light(tab, home, after: 6s)
+}
+
+test "after a call the button makes no other, and a reload keeps all that it did" {
+  set_time_limit(2m)
+  tab = wake_and_press(["Count the stairs", "Call Mam", "Remember Larch Avenue", button])
+  tab.reload()
+  tab.set_frame_rate(1)
+  expect reaches_told(tab)
+    == ["Count the stairs", "Call Mam", "Feel the covers", "Pace to the door"]
+  expect_light(tab, :avenue, after: 3s)
+}
+
+test "after a reload in the dark the button is still there, and the light takes six seconds" {
+  set_time_limit(2m)
+  tab = wake_and_press(["Count the stairs", "Remember Over the bakery"])
+  tab.reload()
+  tab.set_frame_rate(1)
+  tab.click(button)
+  expect_light(tab, :bakery, after: 6s)
+}
+
+test "a home that stands with no way left to it has no button, and the page says so" {
+  tab = wake_and_press(["Remember Shingle End", "Count the stairs"])
+  expect tab.texts(css(".way")) == [button]
+  tab.click("Call Mam")
+  expect standing(tab) == ["20", "43", "66"] and not tab.is_visible(button)
+  expect tab.texts(css(".way")) == ["No way there tonight"]
+}
+
+test "a night with a keepsake has no button, until the keepsake is taken out" {
+  set_time_limit(2m)
+  tab = wake_and_press([])
+  store_had(tab, earning_all)
+  for label in ["Col’s penny", "Remember The garden room"] { tab.click(label) }
+
+  expect tab.count(css(".way")) == 0
+  for label in ["Col’s penny", button] { tab.click(label) }
+
+  expect_light(tab, :annex, after: 6s)
+}
