@@ -135,7 +135,7 @@ test "a keepsake that's under the pillow when the album is cleared can still be 
   expect offered(tab) == [] and tab.is_enabled("Call Mam")
 }
 
-fn phone(width: Int, height: Int) -> BrowserTab {
+pub fn phone(width: Int, height: Int) -> BrowserTab {
   tab = open_blank_tab()
   tab.add_touch_screen()
   tab.resize(width, height)

@@ -101,6 +101,16 @@ test "after every reach, the plans that are painted are just those of the homes 
   }
 }
 
+test "finding the way erases all five lost plans, and leaves the one that's held" {
+  tab = open_still_tab()
+  tab.store(:local, "mornings", `{"mornings":["cottage"]}`)
+  for label in ["Remember Shingle End", "Find the way there"] { tab.click(label) }
+
+  wait(1s)
+  tonight = night_after(way_to(:cottage))
+  expect Home.all.filter(home => not wall_opacities(tab, tonight, home).has(0)) == [:cottage]
+}
+
 test "the plan that's held in mind brightens, and the others dim" {
   tab = open_still_tab()
   terrace = color_on(tab, [], :terrace, Point(8, 2)).a

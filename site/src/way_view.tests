@@ -1,7 +1,7 @@
 import test_tabs { BrowserTab, css, role, wait }
 import ./album { store_had }
-import ./app { reach_morning, standing, wake }
-import ./keepsakes_view { earning_all }
+import ./app { expect_in_view, reach_morning, standing, wake, windows }
+import ./keepsakes_view { earning_all, phone }
 import ./morning { way_to }
 import ./telling
 
@@ -131,4 +131,63 @@ test "a night with a keepsake has no button, until the keepsake is taken out" {
   for label in ["Col’s penny", button] { tab.click(label) }
 
   expect_light(tab, :annex, after: 6s)
+}
+
+fn expect_button_in_view(tab: BrowserTab) {
+  (story, box) = (tab.bounding_box(css("#story")), tab.bounding_box(button))
+  expect story.y <= box.y and box.y + box.height <= story.y + story.height
+  expect box.width >= 24.0 and box.height >= 24.0
+}
+
+fn expect_last_passage_in_view(tab: BrowserTab, home: Home, height: Int) {
+  expect_in_view(tab, "#step-2 p", height)
+  expect standing(tab) == ["{home.age}"] and tab.is_focused(css("#choices"))
+}
+
+test "on a short phone, each home's button is in view, and works by touch and by keyboard" {
+  set_time_limit(8m)
+  (width, height) = each((375, 553), (320, 568))
+  tab = phone(width, height)
+  find_all_mornings(tab)
+  for home in Home.all {
+    tab.tap("Remember {home.title}")
+    expect_in_view(tab, "#recollection p", height)
+    expect_button_in_view(tab)
+    tab.tap(button)
+    expect_last_passage_in_view(tab, home, height)
+    tab.tap("Start another night")
+    wait(1s)
+
+    // Tab goes through the later homes, the story and the six keepsakes.
+    tab.press_in("Remember {home.title}", "enter")
+    for _ in 0..(5 - Int(home)) + 1 + 6 + 1 { tab.press("tab") }
+
+    expect tab.is_focused(button)
+    expect_button_in_view(tab)
+    tab.press("enter")
+    expect_last_passage_in_view(tab, home, height)
+    tab.tap("Start another night")
+    wait(1s)
+  }
+}
+
+test "in a window of any shape, the button, or the note in its place, leaves everything in view" {
+  set_time_limit(8m)
+  (width, height) = each(windows)
+  tab = wake_and_press([])
+  tab.resize(width, height)
+  tab.set_reduced_motion(true)
+  for home in Home.all {
+    tab.click("Remember {home.title}")
+    expect_in_view(tab, "#recollection p", height)
+    expect_button_in_view(tab)
+  }
+
+  for label in ["Call Kit", "Remember Shingle End"] { tab.click(label) }
+
+  expect_in_view(tab, "#recollection p", height)
+  expect tab.is_visible("No way there tonight")
+  for label in ["Remember Larch Avenue", button] { tab.click(label) }
+
+  expect_in_view(tab, "#step-{reaches_told(tab).size - 1} p", height)
 }
