@@ -71,6 +71,9 @@ view Help(on.close) {
     <p id="aiming">
       "So to wake in one home, hold it in mind, and reach for something it has that is in more than half of the homes still standing. Save your one call until two are left. If yours is the earlier, feel for anything. If it is the later, call someone who lived there and not in the other."
     </p>
+    <p>
+      "Once you have found a home’s morning, you need not work it out again. Hold it and press “Find the way there”, and the rest of the night’s reaches are made for you. If you have used your call, there may be no way left. A keepsake has to be carried by hand, so a night with one has no such button."
+    </p>
     <h3>"Keepsakes"</h3>
     <p>
       "One pastime in each home earns a keepsake, for somebody in another. The album says which. Before a night’s first reach you can put one under the pillow, change it or take it out."

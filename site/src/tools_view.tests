@@ -61,3 +61,11 @@ test "the help explains keepsakes, and opens at its title on a short phone" with
 
   expect tab.bounding_box(css("#help-title")).y >= tab.bounding_box(role(:dialog)).y
 }
+
+test "the help explains the button that finds the way back" with test_tabs {
+  tab = wake()
+  tab.click("How the dark answers")
+  for rule in ["press “Find the way there”", "there may be no way left", "carried by hand"] {
+    expect tab.has_text(role(:dialog), rule)
+  }
+}
