@@ -62,3 +62,64 @@ All of it was on the built page in Chromium, with no real phone or screen reader
 - I tried nine broken or impossible saves, blocked storage, a morning found in a second tab while the
   first was away, leaving or starting over while the light was to come, and a double click or tap on
   "Sleep, and wake another night".
+
+## 2027-01-08, a second review, of 7c2a59d
+
+The code is as it was for the review above, so its bug is still open. I didn't repeat its checks.
+
+### Small bug: a quick reach after holding a home leaves the answer out of sight
+
+At 375x553, by touch, with motion on and nothing saved:
+
+1. Count the stairs, and let the story come to rest.
+2. Hold Larch Avenue.
+3. About 0.27 seconds later, as two thumbs might, tap "Pace to the door".
+
+**Right answer:** the story turns to "Pace to the door", with its answer and two farewells. README.md
+says that the start of each passage stays in view, and it does after a slower or a quicker tap.
+
+**What it did:** the story comes to rest on the memory of Larch Avenue. The new passage begins 192
+pixels above the story's top, and none of it shows until the player scrolls back. Two homes crumble
+with no word of why. The night itself is right, and nothing is lost.
+
+The moment is narrow. It failed every time that the taps were 0.26 to 0.29 seconds apart, sometimes at
+0.25, and never outside that. I also saw it at 320x568, and with the garden room and "Reach across the
+bed". I didn't see it with reduced motion, at 1280x720, on a night's first reach, or between two reaches.
+
+### For the owner to decide
+
+- **In a light high-contrast theme the plans all but vanish.** With forced colors the page turns white,
+  and the plans keep the pale inks that were meant for black. A dark high-contrast theme is fine.
+- **Zoomed far in, the story can't be read.** At 320x256, which is 1280x1024 at 400%, it shows less than
+  a line, the title runs under the buttons, and the page scrolls both ways. At 740x280, a phone on its
+  side, the homes and the names are below the window's edge. README.md names only short upright windows.
+- **A morning that couldn't be saved isn't saved later, though its pastimes are.** Fill the site's local
+  storage, wake on the narrowboat, free the storage, go up on the stern and reload. You're still in that
+  morning and have the feather, but the album says "Not found yet". The page did warn that a save failed.
+- **The clip moves from wrist to hand.** Take it, feel for a switch, reach across the bed and feel under
+  the pillow. "You put it round your wrist", and in the next passage, "You open your hand, and the clip
+  is still in it."
+- **The picture is painted on every frame, even when reduced motion holds it still.** At 1280x720, with
+  no GPU, that kept the page busy about 60% of the time, which could tell on a battery.
+
+### What else I tried, and found right
+
+All of it was on the built page in Chromium, with no real phone or screen reader, and nobody listening.
+
+- About 860 random taps and clicks at uneven speeds, with reloads among them, in four window sizes with
+  motion on. There was no error or panic. That's how the bug above turned up.
+- Double clicks and taps along the whole of "Sleep, and wake another night". The names come up under
+  it, and none is called. A second tap 0.4 seconds later does call one.
+- The light coming while the album is open, while the tab is hidden or frozen, and while the focus is on
+  a home. Turning a phone in the night and in the morning keeps the passage in view.
+- 35 more window sizes, from 280x653 to 2560x1300, larger default fonts, and both color schemes. Only
+  windows that are too short for their font overflow.
+- 200 nights started and settled without a reload. Neither the memory nor the painting builds up.
+- The notes that the chimes start for six homes, for "Find the way there" and for the light.
+- Six tabs saving a pastime at the same instant, twelve times, in half of which they left the page 0.3
+  seconds later. None was lost.
+- A morning saved by the build from before keepsakes (f86a4eb) and opened in this one, and a tab of that
+  build finding a morning beside a tab of this.
+- By a model of my own, a standing home lacks a way only once the call has been used, as the help says.
+- I read each answer, farewell and memory against every home that gives it, and the mornings' ages and
+  years against each other. I looked at two scenes of each morning.
