@@ -11,6 +11,11 @@ import threading
 import time
 
 
+def button(label):
+    """JavaScript for the button that has this label."""
+    return f"[...document.querySelectorAll('button')].find(one => (one.ariaLabel ?? one.textContent) == {json.dumps(label)})"
+
+
 class Tab:
     def __init__(self, url, commands, replies):
         self.url, self.commands, self.replies = url, commands, replies
@@ -52,7 +57,7 @@ class Tab:
             assert time.monotonic() < deadline, f"{selector} never appeared"
 
     def click(self, label):
-        self.run(f"document.querySelector('[aria-label={json.dumps(label)}]').click()")
+        self.run(f"{button(label)}.click()")
 
     def visit(self):
         """Loads the page afresh, without the night that this tab has saved."""
