@@ -1,8 +1,10 @@
 """Opens the built site in Chromium, for the scripts that check what a page test can't see or hear."""
 import contextlib
+import copy
 import fcntl
 import functools
 import http.server
+import itertools
 import json
 import os
 import subprocess
@@ -19,23 +21,27 @@ def button(label):
 class Tab:
     def __init__(self, url, commands, replies):
         self.url, self.commands, self.replies = url, commands, replies
-        self.unread, self.count, self.session = b"", 0, {}
-        target = self.call("Target.createTarget", url="about:blank")
-        self.session = self.call("Target.attachToTarget", flatten=True, **target)
+        self.unread, self.ids, self.session = bytearray(), itertools.count(1), {}
+        self.attach(self.call("Target.createTarget", url="about:blank")["targetId"])
+
+    def attach(self, target):
+        self.session = {}
+        self.session = self.call("Target.attachToTarget", flatten=True, targetId=target)
+        self.call("Page.enable")
+        self.call("Emulation.setFocusEmulationEnabled", enabled=True)
 
     def call(self, method, **params):
         """Sends a command of the DevTools protocol, and returns its result."""
-        self.count += 1
-        command = {"id": self.count, "method": method, "params": params, **self.session}
+        command = {"id": next(self.ids), "method": method, "params": params, **self.session}
         os.write(self.commands, json.dumps(command).encode() + b"\0")
         while True:
             while b"\0" not in self.unread:
                 received = os.read(self.replies, 1 << 20)
                 assert received, "Chromium has gone"
                 self.unread += received
-            text, self.unread = self.unread.split(b"\0", 1)
+            text, self.unread[:] = self.unread.split(b"\0", 1)
             reply = json.loads(text)
-            if reply.get("id") == self.count:
+            if reply.get("id") == command["id"]:
                 assert "error" not in reply, reply
                 return reply["result"]
 
@@ -64,6 +70,22 @@ class Tab:
         self.run("(location.origin == 'null' || sessionStorage.clear(), document.body.replaceChildren())")
         self.call("Page.navigate", url=self.url)
         self.wait_for("main")
+
+    def duplicate(self):
+        """Opens a tab with a copy of this one's session storage, in the same process as this visit."""
+        known = [target["targetId"] for target in self.call("Target.getTargets")["targetInfos"]]
+        self.call("Runtime.evaluate", expression="void window.open(location.href)", userGesture=True)
+        targets = self.call("Target.getTargets")["targetInfos"]
+        [opened] = [one["targetId"] for one in targets if one["type"] == "page" and one["targetId"] not in known]
+        twin = copy.copy(self)
+        twin.attach(opened)
+        twin.wait_for("main")
+        return twin
+
+    def hurry(self):
+        """From the next visit on, the page's timers run twenty times as fast, so the light comes almost at once."""
+        source = "{ const plain = setTimeout; setTimeout = (act, ms, ...rest) => plain(act, ms / 20, ...rest) }"
+        self.call("Page.addScriptToEvaluateOnNewDocument", source=source)
 
 
 class QuietFiles(http.server.SimpleHTTPRequestHandler):
@@ -95,10 +117,7 @@ def open_tab():
         )
         os.close(their_replies)
         try:
-            tab = Tab(f"http://127.0.0.1:{server.server_port}/", commands, replies)
-            tab.call("Page.enable")
-            tab.call("Emulation.setFocusEmulationEnabled", enabled=True)
-            yield tab
+            yield Tab(f"http://127.0.0.1:{server.server_port}/", commands, replies)
         finally:
             browser.terminate()
             browser.wait()

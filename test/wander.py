@@ -1,0 +1,50 @@
+#!/usr/bin/env -S python3 -B
+"""Plays and moves through history at random, in a tab and its duplicate. Each must always show what it last showed."""
+import random
+
+import chromium
+from visits import come_again, go, reload, texts
+
+BUTTONS = "#choices button:enabled, #story button, .homes button:enabled, [aria-label='Start another night']:enabled"
+
+
+def shown(tab):
+    """All that tells of the night and its morning, and nothing of the album, which the tabs share."""
+    if texts(tab, "[role=status]") == ["Only one is left."]:
+        tab.wait_for("#morning")
+    return texts(tab, ".homes li:not(.erased) .age, [aria-pressed=true] .title, #keepsakes [aria-pressed=true], "
+                 "[id^=step-], #morning, [id^=pastime-] h2, #choices button:enabled:not(.to-offer)")
+
+
+def press(tab, dice):
+    tab.run(f"(all => all[Math.floor({dice.random()} * all.length)].click())(document.querySelectorAll({BUTTONS!r}))")
+
+
+def go_to_another_visit(tab, dice):
+    """Gets there in one move, or an entry at a time."""
+    history = tab.call("Page.getNavigationHistory")
+    ways = [index - history["currentIndex"] for index, entry in enumerate(history["entries"]) if entry["url"] == tab.url]
+    steps = dice.choice([way for way in ways if way != 0])
+    for step in dice.choice([[steps], [steps // abs(steps)] * abs(steps)]):
+        go(tab, step)
+
+
+for seed in range(2):
+    dice = random.Random(seed)
+    with chromium.open_tab() as first:
+        first.hurry()
+        first.visit()
+        tabs, latest = [first], {first: shown(first)}
+        come_again(first)
+        for turn in range(24):
+            if turn == 12:
+                tabs.append(first.duplicate())
+                tabs[1].hurry()
+                latest[tabs[1]] = latest[first]
+                come_again(tabs[1])
+            tab = dice.choice(tabs)
+            dice.choices([lambda: come_again(tab), lambda: reload(tab), lambda: go_to_another_visit(tab, dice)], [1, 1, 4])[0]()
+            assert shown(tab) == latest[tab], f"seed {seed}, turn {turn}: {shown(tab)} in place of {latest[tab]}"
+            for _ in range(dice.randrange(3)):
+                press(tab, dice)
+                latest[tab] = shown(tab)
