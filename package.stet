@@ -9,7 +9,7 @@ limits site
   only site/src/bookmark may use site/src/diary.stet
   only site/src/story may use site/src/night.Night.new
   only site/src/story may use site/src/night.Night.replay
-  // Its six functions have claims about what they do to the story, and a seventh would need its own.
-  only site/src/bookmark may use site/src/bookmark.stet except site/src/bookmark.so_far, site/src/bookmark.choose, site/src/bookmark.dare, site/src/bookmark.hold, site/src/bookmark.turn_on_light, site/src/bookmark.spend, site/src/bookmark.start_over
+  // Its seven functions have claims about what they do to the story, and an eighth would need its own.
+  only site/src/bookmark may use site/src/bookmark.stet except site/src/bookmark.so_far, site/src/bookmark.catch_up, site/src/bookmark.choose, site/src/bookmark.dare, site/src/bookmark.hold, site/src/bookmark.turn_on_light, site/src/bookmark.spend, site/src/bookmark.start_over
 
 ui site/

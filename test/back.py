@@ -1,7 +1,9 @@
 #!/usr/bin/env -S python3 -B
 """Checks that Back and Forward lead to the tab's latest night. A page test's browser keeps no earlier visit alive."""
+import time
+
 import chromium
-from visits import back_twice, come_again, go, reload, standing, texts
+from visits import back_twice, come_again, go, leave, reload, standing, texts
 
 
 def a_call_stays_used(tab):
@@ -43,7 +45,88 @@ def a_new_night_replaces_the_old(tab):
     assert standing(tab) == [7, 84]
 
 
-for case in [a_call_stays_used, pastimes_stay_spent, a_new_night_replaces_the_old]:
+def a_light_that_was_to_come_is_called_off(tab):
+    for label in ["Count the stairs", "Pace to the door", "Call Anselm"]:
+        tab.click(label)
+    come_again(tab)
+    tab.click("Start another night")
+    go(tab, -2)
+    time.sleep(7)
+    for _ in range(2):
+        assert len(standing(tab)) == 6 and texts(tab, "#morning") == []
+        reload(tab)
+
+
+def a_keepsake_from_the_later_visit_is_still_carried(tab):
+    come_again(tab)
+    tab.run("""localStorage.setItem('pastimes', '{"had":[{"home":"avenue","pastime":"outdoors"}]}')""")
+    reload(tab)
+    tab.click("A bicycle clip")
+    tab.click("Feel under the pillow")
+    back_twice(tab)
+    assert standing(tab) == [29, 43, 66]
+
+
+def a_duplicate_keeps_its_own_night(tab):
+    for duplicate_after in [lambda: come_again(tab), lambda: go(tab, -2), lambda: go(tab, 2)]:
+        duplicate_after()
+        time.sleep(2)  # Nobody duplicates a tab in the instant that they get there.
+        twin = tab.duplicate()
+        twin.click("Count the stairs")
+        reload(twin)
+        assert standing(twin) == [7, 20, 43, 66]
+        tab.call("Page.bringToFront")
+        assert len(standing(tab)) == 6
+    back_twice(tab)
+    assert len(standing(tab)) == 6
+
+
+def a_duplicate_made_at_another_site_goes_its_own_way(tab):
+    tab.click("Count the stairs")
+    leave(tab)
+    twin = tab.duplicate()
+    go(tab, -1)
+    tab.click("Pace to the door")
+    leave(tab)
+    twin.click("Call Mam")
+    come_again(twin)
+    go(tab, -1)
+    assert standing(tab) == [7, 43] and standing(twin) == [20, 43, 66]
+
+
+def a_tab_that_is_only_played_and_closed_leaves_no_night_behind(tab):
+    twin = tab.duplicate()
+    twin.click("Count the stairs")
+    twin.call("Page.close")
+    time.sleep(1)
+    assert tab.run("localStorage.length") == 0
+
+
+def a_night_that_cannot_be_saved_never_goes_back(tab):
+    for area in ["localStorage", "sessionStorage"]:
+        tab.visit()
+        tab.click("Count the stairs")
+        come_again(tab)
+        tab.run(f"""(plain => Storage.prototype.setItem = function (...what) {{
+          if (this == {area}) throw new DOMException("", "QuotaExceededError")
+          plain.apply(this, what)
+        }})(Storage.prototype.setItem)""")
+        tab.click("Call Mam")
+        back_twice(tab)
+        assert len(standing(tab)) == 6, f"{standing(tab)} stand when {area} is full"
+
+
+for case in [
+    a_call_stays_used,
+    pastimes_stay_spent,
+    a_new_night_replaces_the_old,
+    a_light_that_was_to_come_is_called_off,
+    a_keepsake_from_the_later_visit_is_still_carried,
+    a_duplicate_keeps_its_own_night,
+    a_duplicate_made_at_another_site_goes_its_own_way,
+    a_tab_that_is_only_played_and_closed_leaves_no_night_behind,
+    a_night_that_cannot_be_saved_never_goes_back,
+]:
     with chromium.open_tab() as tab:
         tab.visit()
         case(tab)

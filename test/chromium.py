@@ -7,6 +7,7 @@ import http.server
 import itertools
 import json
 import os
+import select
 import subprocess
 import tempfile
 import threading
@@ -36,6 +37,7 @@ class Tab:
         os.write(self.commands, json.dumps(command).encode() + b"\0")
         while True:
             while b"\0" not in self.unread:
+                assert select.select([self.replies], [], [], 120)[0], f"Chromium never answered {method}"
                 received = os.read(self.replies, 1 << 20)
                 assert received, "Chromium has gone"
                 self.unread += received
@@ -72,9 +74,9 @@ class Tab:
         self.wait_for("main")
 
     def duplicate(self):
-        """Opens a tab with a copy of this one's session storage, in the same process as this visit."""
+        """Opens the page in a new tab, with a copy of this one's session storage."""
         known = [target["targetId"] for target in self.call("Target.getTargets")["targetInfos"]]
-        self.call("Runtime.evaluate", expression="void window.open(location.href)", userGesture=True)
+        self.call("Runtime.evaluate", expression=f"void window.open({self.url!r})", userGesture=True)
         targets = self.call("Target.getTargets")["targetInfos"]
         [opened] = [one["targetId"] for one in targets if one["type"] == "page" and one["targetId"] not in known]
         twin = copy.copy(self)

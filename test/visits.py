@@ -4,18 +4,34 @@ import json
 import time
 
 
+def read(tab, script):
+    """Unlike `run`, this awaits nothing. DevTools can lose a promise when visits or tabs share a process."""
+    reply = tab.call("Runtime.evaluate", expression=script, returnByValue=True)
+    assert "exceptionDetails" not in reply, reply
+    return reply["result"].get("value")
+
+
+def wait_until(tab, condition="true"):
+    """Waits at least two frames."""
+    read(tab, "window.is_drawn = false; requestAnimationFrame(() => requestAnimationFrame(() => is_drawn = true))")
+    deadline = time.monotonic() + 60
+    while not read(tab, f"is_drawn && ({condition})"):
+        assert time.monotonic() < deadline, f"{condition} never held"
+        time.sleep(0.01)
+
+
 def move(tab, method, **params):
     """Sends the tab to another page, and waits until that's showing."""
     visit = "document.readyState == 'complete' && performance.timeOrigin"
-    before, deadline = tab.run(visit), time.monotonic() + 60
+    before, deadline = read(tab, visit), time.monotonic() + 60
+    tab.call("Page.bringToFront")
     tab.call(method, **params)
     while True:
         with contextlib.suppress(AssertionError):  # Chromium won't answer in the middle of a move.
-            if tab.run(visit) not in [False, before]:
+            if read(tab, visit) not in [False, before]:
                 break
         assert time.monotonic() < deadline, "the tab never moved"
-    if tab.run("location.href") == tab.url:
-        tab.wait_for("main")
+    wait_until(tab, f"location.href != {tab.url!r} || !!document.querySelector('main')")
 
 
 def go(tab, steps):
@@ -43,7 +59,7 @@ def reload(tab):
 
 
 def texts(tab, selector):
-    return tab.run(f"[...document.querySelectorAll({json.dumps(selector)})].map(one => one.textContent)")
+    return read(tab, f"[...document.querySelectorAll({json.dumps(selector)})].map(one => one.textContent)")
 
 
 def standing(tab):

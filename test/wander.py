@@ -1,9 +1,10 @@
 #!/usr/bin/env -S python3 -B
 """Plays and moves through history at random, in a tab and its duplicate. Each must always show what it last showed."""
 import random
+import time
 
 import chromium
-from visits import come_again, go, reload, texts
+from visits import come_again, go, read, reload, texts, wait_until
 
 BUTTONS = "#choices button:enabled, #story button, .homes button:enabled, [aria-label='Start another night']:enabled"
 
@@ -11,13 +12,14 @@ BUTTONS = "#choices button:enabled, #story button, .homes button:enabled, [aria-
 def shown(tab):
     """All that tells of the night and its morning, and nothing of the album, which the tabs share."""
     if texts(tab, "[role=status]") == ["Only one is left."]:
-        tab.wait_for("#morning")
+        wait_until(tab, "!!window.morning")
     return texts(tab, ".homes li:not(.erased) .age, [aria-pressed=true] .title, #keepsakes [aria-pressed=true], "
                  "[id^=step-], #morning, [id^=pastime-] h2, #choices button:enabled:not(.to-offer)")
 
 
 def press(tab, dice):
-    tab.run(f"(all => all[Math.floor({dice.random()} * all.length)].click())(document.querySelectorAll({BUTTONS!r}))")
+    read(tab, f"(all => all[Math.floor({dice.random()} * all.length)].click())(document.querySelectorAll({BUTTONS!r}))")
+    wait_until(tab)
 
 
 def go_to_another_visit(tab, dice):
@@ -38,12 +40,16 @@ for seed in range(2):
         come_again(first)
         for turn in range(24):
             if turn == 12:
+                time.sleep(1)  # Nobody duplicates a tab in the instant that they get there.
                 tabs.append(first.duplicate())
                 tabs[1].hurry()
                 latest[tabs[1]] = latest[first]
                 come_again(tabs[1])
             tab = dice.choice(tabs)
-            dice.choices([lambda: come_again(tab), lambda: reload(tab), lambda: go_to_another_visit(tab, dice)], [1, 1, 4])[0]()
+            match dice.randrange(6):
+                case 0: come_again(tab)
+                case 1: reload(tab)
+                case _: go_to_another_visit(tab, dice)
             assert shown(tab) == latest[tab], f"seed {seed}, turn {turn}: {shown(tab)} in place of {latest[tab]}"
             for _ in range(dice.randrange(3)):
                 press(tab, dice)

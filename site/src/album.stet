@@ -52,6 +52,12 @@ pub live earned = Keepsake.all.filter(
 
 pub live is_all_given = Keepsake.all.all(keepsake => has_had(keepsake.destination, :gift))
 
+// A visit that the browser has kept hears of other visits' saves only after it's shown again.
+pub fn read_again() {
+  @saved.read_again()
+  @occasions.read_again()
+}
+
 pub fn has_had(home: Home, pastime: Pastime) -> Bool {
   @occasions.value.had.has(Occasion { home, pastime })
 }

@@ -12,6 +12,9 @@ import ./tools_view { StartOverButton, Tools }
 claim never uses bookmark.start_over except [tale.sleep_again]
 claim never uses tale.sleep_again except [StartOverButton, SleepButton]
 
+// The story is read back only when the browser shows a visit again.
+claim never uses bookmark.catch_up except [tale.come_back]
+
 live whereabouts = match tale.today {
   some(today) => "{today.home.title}. You are {today.home.age}, with {today.home.company}."
   none => telling.remaining(tale.tonight.possible.size)
@@ -28,7 +31,7 @@ view Page() {
         if not album.found.is_empty() { <p class="tally">"{album.found.size} of 6 mornings"</p> }
         <Tools/>
       </header>
-      <Picture key={tale.nights_slept}/>
+      <Picture key={tale.fresh_starts}/>
       <Homes/>
     </section>
     <section class="tale" aria-label="The tale">

@@ -12,6 +12,15 @@ import ./story { Story }
 
 pub var so_far = diary.resume(album.earned)
 
+// Takes up the story that's saved, as a reload does. Returns false if that's the one that it had.
+pub fn catch_up(earned: [Keepsake]) -> Bool {
+  claim last diary.resume(_) returned saved and identical(@so_far, saved)
+
+  before = @so_far.moves()
+  @so_far = diary.resume(earned)
+  @so_far.moves() != before
+}
+
 pub fn choose(keepsake: Keepsake?) {
   spec before = old @so_far
   claim if before.tonight.steps.is_empty() {

@@ -1,9 +1,10 @@
 // Keeps this tab's story through a reload.
 import json
+import ./handover
 import ./keepsakes { Keepsake }
 import ./story { Moves, Story }
 
-const key = "night"
+const key = handover.save_key
 
 pub fn resume(earned: [Keepsake]) -> Story {
   claim last Storage.get(:session, "night") returned saved
@@ -45,4 +46,6 @@ pub fn keep(story: Story) {
   if not Storage.set(:session, key, json.encode(story.moves())) {
     _ = Storage.set(:session, key, none)
   }
+
+  handover.copy_save()
 }

@@ -1,8 +1,10 @@
 // Everything that the player can do to the tale, and the state that the views read.
+import browser
 import ./album
 import ./bookmark
 import ./chimes
 import ./errand
+import ./handover
 import ./homes { Home, Reach }
 import ./keepsakes { Keepsake }
 import ./morning { Pastime }
@@ -26,7 +28,9 @@ pub live offered = Keepsake.all.filter(
     and (album.earned.has(keepsake) or @tonight.keepsake == keepsake)
 )
 
-pub var nights_slept = 0
+// How often the story has been replaced. The picture and the wait for the light begin again each
+// time.
+pub var fresh_starts = 0
 var has_reached_since_loading = false
 
 // The id of the passage that was told last.
@@ -94,6 +98,7 @@ pub fn hold(home: Home) {
 
 task bring_the_light {
   run while @tonight.settled() is not none and @today is none
+  restart on @fresh_starts
 
   await sleep(if @has_reached_since_loading { wait_for_light } else { wait_for_light_after_reload })
   bookmark.turn_on_light()
@@ -112,8 +117,22 @@ pub fn spend(pastime: Pastime) {
 
 pub fn sleep_again() {
   bookmark.start_over()
-  @nights_slept += 1
+  @fresh_starts += 1
   Window.focus("choices")
+  turn_to_newest()
+}
+
+// Back and Forward can wake a visit just as it was left, though another has played on since.
+task hear_of_coming_back {
+  window.on_pageshow(event => if event.persisted { come_back() })
+}
+
+fn come_back() {
+  handover.come_back()
+  album.read_again()
+  if not bookmark.catch_up(album.earned) { return }
+  @has_reached_since_loading = false
+  @fresh_starts += 1
   turn_to_newest()
 }
 
