@@ -289,6 +289,38 @@ test "in a window of any shape, the whole picture and the start of each passage 
   expect_in_view(tab, "#waking", height)
 }
 
+// A passage's heading and whole first line are inside both the story and the window.
+pub fn expect_start_in_view(tab: BrowserTab, passage: Str, height: Int) {
+  wait(2s)
+  (story, heading) = (tab.bounding_box(css("#story")), tab.bounding_box(css("{passage} h2")))
+  words = tab.bounding_boxes(css("{passage} p"))[0]
+  expect max(story.y, 0.0) <= heading.y
+  expect words.y + line_height <= min(story.y + story.height, F64(height))
+}
+
+test "in a window that's too short for everything, each press is answered where it can be read" {
+  set_time_limit(4m)
+  (width, height) = each((320, 256), (740, 280))
+  tab = wake()
+  tab.resize(width, height)
+  tab.set_reduced_motion(true)
+  for (label, passage) in [
+    ("Remember Larch Avenue", "#recollection"),
+    ("Count the stairs", "#step-0"),
+    ("Pace to the door", "#step-1"),
+    ("Call Anselm", "#step-2"),
+    ("Make a Roman", "#pastime-lingering"),
+    ("Try Anselm’s loaf", "#pastime-breakfast"),
+  ] {
+    tab.click(label)
+    expect_start_in_view(tab, passage, height)
+    expect tab.bounding_box(css("#story")).height >= 4.0 * line_height + story_padding
+    expect not tab.overflows_horizontally(css("html, h1, button"))
+    expect not tab.bounding_box(css("h1")).overlaps(tab.bounding_box(css(".tools")))
+    wait(4s)
+  }
+}
+
 test "on a phone, an answer is shown from its start when a home is held in mind" {
   tab = wake()
   tab.resize(390, 664)

@@ -1,6 +1,6 @@
 import test_tabs { BrowserTab, css, role, wait }
 import ./album { store_had }
-import ./app { expect_in_view, reach_morning, standing, wake, windows }
+import ./app { expect_in_view, expect_start_in_view, reach_morning, standing, wake, windows }
 import ./keepsakes_view { earning_all, phone }
 import ./morning { way_to }
 import ./telling
@@ -169,6 +169,16 @@ test "on a short phone, each home's button is in view, and works by touch and by
     tab.tap("Start another night")
     wait(1s)
   }
+}
+
+test "on the smallest sideways phone, with every keepsake offered, a memory's first line is whole" {
+  set_time_limit(2m)
+  tab = phone(568, 320)
+  find_all_mornings(tab)
+  tab.tap("Remember Larch Avenue")
+  expect_start_in_view(tab, "#recollection", 320)
+  expect_in_view(tab, "#recollection p", 320)
+  expect_button_in_view(tab)
 }
 
 test "in a window of any shape, the button, or the note in its place, leaves everything in view" {
