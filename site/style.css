@@ -127,9 +127,8 @@ h1 { margin: 0; font-size: 1.7rem; font-weight: 400; letter-spacing: 0.01em }
 }
 
 /* On a short phone the choices are packed closer, so that the page itself needn't scroll. */
-@media (max-width: 52rem) and (min-height: 34.01rem) and (max-height: 42rem),
-  (max-height: 34rem) and (orientation: portrait) {
-  main { grid-template-rows: minmax(min-content, 41fr) minmax(0, 59fr); min-height: 34.25rem }
+@media (width <= 52rem) and (34rem < height <= 42rem), (width < 35.5rem) and (height <= 34rem), (height < 22.5rem) {
+  main { grid-template-rows: minmax(min-content, 41fr) minmax(0, 59fr); min-height: 0 }
 
   .stage .picture { min-height: 150px }
   .tale { padding-bottom: 0.3rem }
@@ -143,8 +142,19 @@ h1 { margin: 0; font-size: 1.7rem; font-weight: 400; letter-spacing: 0.01em }
 }
 
 /* A short window has no room to stack them, and the picture would be scrolled out of sight. */
-@media (max-height: 34rem) and (orientation: landscape) {
-  main { grid-template: minmax(0, 1fr) / repeat(2, minmax(0, 1fr)); min-height: 20rem }
+@media (height <= 34rem) and (width >= 35.5rem) {
+  main { grid-template: minmax(0, 1fr) / repeat(2, minmax(0, 1fr)); min-height: 0 }
+
+  /* If the page scrolls, the tale goes by and the stage stays. */
+  .stage { position: sticky; top: 0; height: 100dvh }
+  .stage .picture { min-height: 0 }
+}
+
+/* These windows are too short for everything, so the page scrolls, and the story keeps its room. */
+@media (height < 20rem), (width < 35.5rem) and (height < 34.25rem) {
+  main { grid-template-rows: none; height: auto }
+
+  #story { flex: 1 0 8rem }
 }
 
 @media (prefers-reduced-motion: reduce) {

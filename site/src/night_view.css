@@ -27,3 +27,8 @@ button small { color: inherit; font-size: 0.82rem; font-style: italic }
   button { min-height: 2.25rem; padding-block: 0 }
   button small { font-size: 0.72rem }
 }
+
+/* Beside the stage on a small phone, there's no room for "not here" six times on one line. */
+@media (35.5rem <= width < 40rem) and (height <= 34rem) {
+  .names small { white-space: normal }
+}
