@@ -37,7 +37,7 @@ pub view Offer() {
 pub view OfferButton() {
   fn turn_to_offer() {
     Window.focus("keepsakes")
-    Window.scroll_to("keepsakes")
+    tale.turn_to("keepsakes")
   }
 
   is_empty = tale.tonight.keepsake is none

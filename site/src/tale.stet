@@ -145,10 +145,21 @@ task find_the_place_after_a_reload {
   if @newest_passage != "waking" { turn_to_newest() }
 }
 
+fn turn_to_newest() { turn_to(@newest_passage) }
+
 // A passage may be taller than the space for it, so it's always brought in by its top.
-action turn_to_newest() {
+pub action turn_to(passage: Text) {
   restart if running
 
   await next_draw()
-  Window.scroll_to(@newest_passage)
+  if not Window.matches_media("(prefers-reduced-motion: reduce)") { await stop_scrolling() }
+  Window.scroll_to(passage)
+}
+
+// Chromium ignores a smooth scroll to where one is already bound, even if a new passage has pushed
+// that one off course. It takes two frames to forget one that's been stopped.
+fn stop_scrolling() {
+  story = document.get_element_by_id("story") else panic("the page always has its story")
+  story.scroll_to(top: story.scroll_top, behavior: :instant)
+  for _ in 0..2 { _ = await Window.next_frame() }
 }
