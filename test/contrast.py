@@ -1,0 +1,44 @@
+#!/usr/bin/env -S python3 -B
+"""Checks the page in high-contrast themes, which a page test can't turn on."""
+import json
+
+import chromium
+
+# Keeps how far each of the picture's pixels stands out from its ground, which shows at the corner.
+MEASURE = """async (name, png) => {
+  const bitmap = await createImageBitmap(new Blob([Uint8Array.from(atob(png), letter => letter.charCodeAt(0))]))
+  const pen = new OffscreenCanvas(bitmap.width, bitmap.height).getContext("2d")
+  pen.drawImage(bitmap, 0, 0)
+  const box = document.querySelector("canvas").getBoundingClientRect()
+  const bytes = pen.getImageData(box.x + 1, box.y + 1, box.width - 2, box.height - 2).data
+  const linear = at => (part => part <= 0.04045 ? part / 12.92 : ((part + 0.055) / 1.055) ** 2.4)(bytes[at] / 255)
+  const light = at => 0.05 + 0.2126 * linear(at) + 0.7152 * linear(at + 1) + 0.0722 * linear(at + 2)
+  window[name] = Array.from({ length: bytes.length / 4 }, (_, at) => Math.max(light(4 * at) / light(0), light(0) / light(4 * at)))
+}"""
+
+
+def set_theme(tab, theme):
+    features = {"forced-colors": "active" if theme else "none", "prefers-color-scheme": theme or "light"}
+    tab.call("Emulation.setEmulatedMedia", features=[{"name": name, "value": value} for name, value in features.items()])
+    tab.run("0")
+
+
+def measure(tab, name):
+    tab.run(f"({MEASURE})('{name}', {json.dumps(tab.call('Page.captureScreenshot', optimizeForSpeed=True)['data'])})")
+
+
+def expect_plans_to_stand_out(tab, theme, what):
+    """Compares every pixel of the plans, down to the faintest that can be made out, with and without the theme."""
+    for name, shown in [("plain", None), ("themed", theme)]:
+        set_theme(tab, shown)
+        measure(tab, name)
+    drawn, fainter = tab.run("(all => [all.length, all.filter(at => themed[at] < plain[at]).length])([...plain.keys()].filter(at => plain[at] > 1.2))")
+    assert drawn > 500 and fainter == 0, f"{what}, {fainter} of the plans' {drawn} pixels are fainter in the {theme} theme"
+
+
+with chromium.open_tab() as tab:
+    tab.call("Emulation.setDeviceMetricsOverride", width=1200, height=700, deviceScaleFactor=1, mobile=False)
+    # A theme gives the buttons borders, which mustn't move the picture between the two measurements.
+    tab.visit()
+    tab.run("document.querySelector('.picture').style.cssText = 'position: fixed; left: 20px; top: 140px; width: 600px; height: 400px'")
+    expect_plans_to_stand_out(tab, "light", "as the page opens")
