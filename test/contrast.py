@@ -16,6 +16,18 @@ MEASURE = """async (name, png) => {
   window[name] = Array.from({ length: bytes.length / 4 }, (_, at) => Math.max(light(4 * at) / light(0), light(0) / light(4 * at)))
 }"""
 
+# The words that are in a color of the page's own, or that a filter darkens.
+STRAY_WORDS = """(() => {
+  const probe = document.body.appendChild(document.createElement("p"))
+  const themed = ["CanvasText", "ButtonText", "GrayText", "HighlightText"].map(color => (probe.style.color = color, getComputedStyle(probe).color))
+  probe.remove()
+  const is_darkened = one => one && (getComputedStyle(one).filter.includes("brightness") || is_darkened(one.parentElement))
+  return [...document.querySelectorAll("main *")]
+    .filter(one => [...one.childNodes].some(node => node instanceof Text && node.data.trim()))
+    .filter(one => !themed.includes(getComputedStyle(one).color) || is_darkened(one))
+    .map(one => one.textContent)
+})()"""
+
 
 def set_theme(tab, theme):
     features = {"forced-colors": "active" if theme else "none", "prefers-color-scheme": theme or "light"}
@@ -36,9 +48,29 @@ def expect_plans_to_stand_out(tab, theme, what):
     assert drawn > 500 and fainter == 0, f"{what}, {fainter} of the plans' {drawn} pixels are fainter in the {theme} theme"
 
 
+def expect_to_follow_themes(tab, what):
+    for theme in ["light", "dark"]:
+        if not tab.run("!!window.morning"):
+            expect_plans_to_stand_out(tab, theme, what)
+        set_theme(tab, theme)
+        strays = tab.run(STRAY_WORDS)
+        assert not strays, f"{what}, these don't follow the {theme} theme: {strays}"
+
+
 with chromium.open_tab() as tab:
     tab.call("Emulation.setDeviceMetricsOverride", width=1200, height=700, deviceScaleFactor=1, mobile=False)
-    # A theme gives the buttons borders, which mustn't move the picture between the two measurements.
     tab.visit()
+    tab.run("""localStorage.setItem('pastimes', '{"had":[{"home":"bakery","pastime":"breakfast"}]}')""")
+    tab.visit()
+
+    # A theme gives the buttons borders, which mustn't move the picture between two measurements.
     tab.run("document.querySelector('.picture').style.cssText = 'position: fixed; left: 20px; top: 140px; width: 600px; height: 400px'")
-    expect_plans_to_stand_out(tab, "light", "as the page opens")
+    expect_to_follow_themes(tab, "as the page opens")
+    homes = tab.run("[...document.querySelectorAll('.homes button')].map(one => one.ariaLabel)")
+    for label in [*homes, "The BURNT note", "Count the stairs", "Pace to the door", "Feel under the pillow"]:
+        tab.click(label)
+        if label == "Feel under the pillow":
+            tab.wait_for("#morning")
+        expect_to_follow_themes(tab, f"after {label!r}")
+    tab.click("The album")
+    expect_to_follow_themes(tab, "in the album")
