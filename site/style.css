@@ -157,6 +157,13 @@ h1 { margin: 0; font-size: 1.7rem; font-weight: 400; letter-spacing: 0.01em }
   #story { flex: 1 0 8rem }
 }
 
+/* In a high-contrast theme, words are in the theme's colors. The look leaves a pressed button ours. */
+@media (forced-colors: active) {
+  main.light .inked { filter: none }
+  main button[aria-pressed="true"] { background: Highlight !important }
+  main button[aria-pressed="true"], main button[aria-pressed="true"] * { color: HighlightText !important }
+}
+
 @media (prefers-reduced-motion: reduce) {
   main, main * { animation: none !important; transition: none !important; scroll-behavior: auto !important }
 }

@@ -19,7 +19,7 @@ MEASURE = """async (name, png) => {
 # The words that are in a color of the page's own, or that a filter darkens.
 STRAY_WORDS = """(() => {
   const probe = document.body.appendChild(document.createElement("p"))
-  const themed = ["CanvasText", "ButtonText", "GrayText", "HighlightText"].map(color => (probe.style.color = color, getComputedStyle(probe).color))
+  const themed = ["CanvasText", "ButtonText", "LinkText", "GrayText", "HighlightText"].map(color => (probe.style.color = color, getComputedStyle(probe).color))
   probe.remove()
   const is_darkened = one => one && (getComputedStyle(one).filter.includes("brightness") || is_darkened(one.parentElement))
   return [...document.querySelectorAll("main *")]
@@ -64,7 +64,7 @@ with chromium.open_tab() as tab:
     tab.visit()
 
     # A theme gives the buttons borders, which mustn't move the picture between two measurements.
-    tab.run("document.querySelector('.picture').style.cssText = 'position: fixed; left: 20px; top: 140px; width: 600px; height: 400px'")
+    tab.run("document.querySelector('.picture').style.cssText = 'position: fixed; left: 20px; top: 280px; width: 600px; height: 400px'")
     expect_to_follow_themes(tab, "as the page opens")
     homes = tab.run("[...document.querySelectorAll('.homes button')].map(one => one.ariaLabel)")
     for label in [*homes, "The BURNT note", "Count the stairs", "Pace to the door", "Feel under the pillow"]:
