@@ -128,6 +128,20 @@ test "the page says at once that the clip can't reach Bosun, although Shingle En
   expect tab.has_text(role(:status), "Shingle End.") and tab.is_enabled("Give Bosun the clip")
 }
 
+test "the clip that goes round your wrist at night is still there in the morning" {
+  set_time_limit(2m)
+  tab = wake_with(:clip)
+  for label in ["Feel for a switch", "Reach across the bed", "Feel under the pillow"] {
+    tab.click(label)
+  }
+
+  wait(6s)
+  expect tab.has_text(css("#step-2"), "You put it round your wrist")
+  expect tab.has_text(css("#gift"), "still round your wrist")
+  tab.click("Give Bosun the clip")
+  expect tab.is_visible(mornings.passage(:cottage, :gift))
+}
+
 test "a keepsake that's under the pillow when the album is cleared can still be taken out" {
   tab = wake_with(:salt)
   tab.store(:local, "pastimes", none)
