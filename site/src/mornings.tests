@@ -1,5 +1,6 @@
 import ./keepsakes { Keepsake }
 import ./reading { mentions, people_in }
+import ./telling
 
 // What a reader should find in each morning. It's written by hand, and not taken from the prose's
 // tables, so that a swap there shows.
@@ -142,4 +143,23 @@ test "each keepsake is earned by the one pastime that the ticket names" {
     "A twist of salt: Make the coffee his way",
     "Josie’s comb: Go up and have your hair done",
   ]
+}
+
+// The words by which a reader knows where you have something.
+type Place = hand | wrist
+
+table signs_of(place: Place) -> List<Text> {
+  :hand  => ["your hand", "your fist", "hold on", "keep hold"]
+  :wrist => ["your wrist"]
+}
+
+fn places_in(text: Str) -> List<Place> {
+  Place.all.filter(place => signs_of(place).any(sign => mentions(text, sign)))
+}
+
+test "the morning finds each keepsake just where the night's last words left it" {
+  keepsake = each(Keepsake.all)
+  sentences = telling.prose(:found(keepsake)).split_text(". ").list()
+  left = places_in(sentences[sentences.size - 1])
+  expect left.size == 1 and places_in(in_hand(keepsake)) == left
 }
