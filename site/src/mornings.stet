@@ -67,8 +67,14 @@ pub table passage(home: Home, pastime: Pastime) -> Str {
 }
 
 // One of these two follows the opening, in the home that the night's keepsake is for.
-pub fn in_hand(keepsake: Keepsake) -> Text {
-  "You open your hand, and the {keepsake.name} is still in it. You could give it to {keepsake.recipient.spoken}."
+pub fn still_with_you(keepsake: Keepsake) -> Text {
+  finding: Text = if keepsake == :clip {
+    "You push back your sleeve, and the clip is still round your wrist."
+  } else {
+    "You open your hand, and the {keepsake.name} is still in it."
+  }
+
+  "{finding} You could give it to {keepsake.recipient.spoken}."
 }
 
 pub fn empty_handed(keepsake: Keepsake) -> Text {

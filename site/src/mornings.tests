@@ -161,5 +161,5 @@ test "the morning finds each keepsake just where the night's last words left it"
   keepsake = each(Keepsake.all)
   sentences = telling.prose(:found(keepsake)).split_text(". ").list()
   left = places_in(sentences[sentences.size - 1])
-  expect left.size == 1 and places_in(in_hand(keepsake)) == left
+  expect left.size == 1 and places_in(still_with_you(keepsake)) == left
 }
