@@ -45,6 +45,16 @@ def a_new_night_replaces_the_old(tab):
     assert standing(tab) == [7, 84]
 
 
+def a_night_that_has_not_changed_stays_as_it_was_left(tab):
+    tab.call("Emulation.setDeviceMetricsOverride", width=375, height=553, deviceScaleFactor=1, mobile=False)
+    for label in ["Count the stairs", "Pace to the door"]:
+        tab.click(label)
+    tab.run("story.scrollTop = 20")
+    come_again(tab)
+    back_twice(tab)
+    assert standing(tab) == [7, 43] and tab.run("story.scrollTop") == 20
+
+
 def a_light_that_was_to_come_is_called_off(tab):
     for label in ["Count the stairs", "Pace to the door", "Call Anselm"]:
         tab.click(label)
@@ -120,6 +130,7 @@ for case in [
     a_call_stays_used,
     pastimes_stay_spent,
     a_new_night_replaces_the_old,
+    a_night_that_has_not_changed_stays_as_it_was_left,
     a_light_that_was_to_come_is_called_off,
     a_keepsake_from_the_later_visit_is_still_carried,
     a_duplicate_keeps_its_own_night,

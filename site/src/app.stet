@@ -14,6 +14,7 @@ claim never uses tale.sleep_again except [StartOverButton, SleepButton]
 
 // The story is read back only when the browser shows a visit again.
 claim never uses bookmark.catch_up except [tale.come_back]
+claim never uses tale.come_back except [tale.hear_of_coming_back]
 
 live whereabouts = match tale.today {
   some(today) => "{today.home.title}. You are {today.home.age}, with {today.home.company}."

@@ -12,7 +12,13 @@ pub view MorningSoFar(today: Morning) {
     <p>{mornings.opening(today.home)}</p>
     if tale.tonight.keepsake is some(carried) and carried.destination == today.home {
       <p class="aside" id="gift">
-        {if today.has_gift { mornings.still_with_you(carried) } else { mornings.empty_handed(carried) }}
+        {
+          if today.has_gift {
+            mornings.still_with_you(carried)
+          } else {
+            mornings.empty_handed(carried)
+          }
+        }
       </p>
     }
   </section>
