@@ -1,5 +1,6 @@
 import test_tabs { BrowserTab, css, wait }
-import ./app { reach_morning, wake }
+import ./helpers/albums { store_found, store_had }
+import ./helpers/playing { reach_morning, reload, wake }
 import ./morning { way_to }
 import ./mornings
 import ./telling
@@ -15,7 +16,7 @@ test "each morning that's found is counted once, and is still there after a relo
     tab.click("Start another night")
   }
 
-  tab.reload()
+  reload(tab)
   expect tab.texts(css(".tally")) == ["2 of 6 mornings"]
   expect tab.texts(css(".found .title")) == ["The narrowboat", "Shingle End"]
 }
@@ -23,7 +24,7 @@ test "each morning that's found is counted once, and is still there after a relo
 test "the last words come at the end of the sixth morning, and not the fifth" {
   set_time_limit(2m)
   tab = wake()
-  tab.store(:local, "mornings", `{"mornings":["terrace","bakery","boat","avenue"]}`)
+  store_found(tab, [:terrace, :bakery, :boat, :avenue])
   for home in [Home.annex, :cottage] {
     reach_morning(tab, home)
     tab.click(mornings.invitation(home, :breakfast))
@@ -62,8 +63,8 @@ test "two tabs that are in the dark together each have their own night, and both
 test "a morning isn't lost when another tab, saving at the same instant, writes over it" {
   tab = wake()
   reach_morning(tab, :boat)
-  tab.store(:local, "mornings", `{"mornings":["cottage"]}`)
-  tab.reload()
+  store_found(tab, [:cottage])
+  reload(tab)
   expect tab.texts(css(".found .title")) == ["The narrowboat", "Shingle End"]
 }
 
@@ -78,7 +79,7 @@ test "whatever album another tab saves, its mornings and those found in this tab
 
   for bits in 0..64 {
     theirs = Home.all.filter(home => (bits >> Int(home)) & 1 == 1)
-    tab.store(:local, "mornings", json.encode(Album { mornings: theirs }))
+    store_found(tab, theirs)
     kept = json.decode<Album>(tab.stored(:local, "mornings") else panic("one was just saved"))
     expect kept.mornings.sorted_by(home => home.age)
       == Home.all.filter(home => theirs.has(home) or found_by_us.has(home))
@@ -91,14 +92,6 @@ test "an album that's been cleared stays cleared, though a tab that found a morn
   expect tab.count(css(".found")) == 1
   tab.store(:local, "mornings", none)
   expect tab.count(css(".found")) == 0 and tab.stored(:local, "mornings") is none
-}
-
-// Saves these homes' pastimes, as another tab would. The saved form is written out here, so that a
-// change to it shows.
-pub fn store_had(tab: BrowserTab, had: [(Home, Pastime)]) {
-  entries =
-    had.map(((home, pastime)) => json.fill(`{"home":?,"pastime":?}`, home.name, pastime.name))
-  tab.store(:local, "pastimes", `{"had":[` + entries.join(",") + "]}")
 }
 
 fn stored_had(tab: BrowserTab) -> List<(Home, Pastime)> {
@@ -151,13 +144,13 @@ test "two tabs that spend their mornings together keep each other's pastimes" {
 
 test "a morning that a tab saved before there were keepsakes has its pastimes marked" {
   tab = wake()
-  tab.store(:local, "mornings", `{"mornings":["boat","terrace"]}`)
+  store_found(tab, [:boat, :terrace])
   tab.store(
     :session,
     "night",
     `{"reaches":[{"sense":"stairs"},{"sense":"paces"},{"sense":"switch"}],"is_light":true,"pastimes":["lingering"],"is_recalling":false}`,
   )
-  tab.reload()
+  reload(tab)
   expect tab.texts(css(".had")) == ["Melt a hole in the frost with Col"]
   expect stored_had(tab) == [(:terrace, :lingering)]
 }

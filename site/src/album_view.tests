@@ -1,7 +1,6 @@
 import test_tabs { BrowserTab, css, role, wait }
-import ./album { store_had }
-import ./app { reach_morning, standing, wake }
-import ./keepsakes_view { offered }
+import ./helpers/albums { store_found, store_had }
+import ./helpers/playing { offered, reach_morning, reload, standing, wake }
 
 with test_tabs
 
@@ -51,14 +50,13 @@ test "each pastime and gift that another tab has had shows in the open album, un
 
 test "today's saves open, with their mornings found, no pastime had and no keepsake earned" {
   tab = wake()
-  tab.store(:local, "mornings", `{"mornings":["boat","cottage"]}`)
+  store_found(tab, [:boat, :cottage])
   tab.store(
     :session,
     "night",
     `{"reaches":[{"sense":"stairs"},{"call":"mam"}],"is_light":false,"pastimes":[],"is_recalling":false}`,
   )
-  tab.reload()
-  tab.set_frame_rate(1)
+  reload(tab)
   expect standing(tab) == ["20", "43", "66"] and tab.is_visible("You do not dare call out again.")
   expect tab.texts(css(".tally")) == ["2 of 6 mornings"]
 
@@ -83,9 +81,7 @@ test "today's saves open, with their mornings found, no pastime had and no keeps
 }
 
 test "on a short phone, the album fits the window, and can be closed from its far end" {
-  tab = wake()
-  tab.resize(320, 568)
-  tab.set_reduced_motion(true)
+  tab = wake(window: (320, 568), is_still: true)
   store_had(tab, [(:annex, :gift)])
   tab.click("The album")
   expect kept_passages(tab) == [mornings.passage(:annex, :gift)]

@@ -1,24 +1,11 @@
-import test_tabs { BrowserTab, css, open_tab, role, wait }
+import test_tabs { BrowserTab, css, role, wait }
+import ./helpers/playing { expect_new_night, reach_morning, standing, wake }
 import ./homes { Home }
 import ./keepsakes
 import ./morning { Pastime, way_to }
 import ./mornings
 
 with test_tabs
-
-// The picture isn't what these tests look at, so it's given few frames.
-pub fn wake() -> BrowserTab {
-  tab = open_tab("/")
-  tab.set_frame_rate(1)
-  tab
-}
-
-pub fn reach_morning(tab: BrowserTab, home: Home) {
-  for reach in way_to(home) { tab.click(telling.label(reach)) }
-  wait(6s)
-}
-
-pub fn standing(tab: BrowserTab) -> List<Text> { tab.texts(css(".homes li:not(.erased) .age")) }
 
 test "the night begins with all six homes, and nothing yet felt" {
   tab = wake()
@@ -163,12 +150,6 @@ test "a home that was held and lost isn't still held on the next night" {
   expect_new_night(tab)
 }
 
-pub fn expect_new_night(tab: BrowserTab) {
-  wait(10s)
-  expect standing(tab).size == 6 and tab.count(css("#choices button:enabled:not(.to-offer)")) == 14
-  expect tab.count(css(".sensation, .morning, #recollection")) == 0
-}
-
 test "starting another night just before the light comes on calls that morning off" {
   tab = wake()
   for reach in way_to(:boat) { tab.click(telling.label(reach)) }
@@ -205,9 +186,7 @@ test "the chimes are off until they're asked for, and a night can be played thro
 }
 
 test "on a phone, the plans, the latest answer and the choices are all on the screen" {
-  tab = wake()
-  tab.resize(390, 800)
-  tab.set_reduced_motion(true)
+  tab = wake(window: (390, 800), is_still: true)
   tab.click("Put a foot down")
   tab.click("Count the stairs")
   wait(2s)
@@ -219,9 +198,7 @@ test "on a phone, the plans, the latest answer and the choices are all on the sc
 }
 
 test "on a phone that's held sideways, the plans are in view as one of them is erased" {
-  tab = wake()
-  tab.resize(667, 375)
-  tab.set_reduced_motion(true)
+  tab = wake(window: (667, 375), is_still: true)
   tab.click("Breathe in")
   wait(2s)
   plans = tab.bounding_box(css("canvas"))
@@ -268,9 +245,7 @@ test "in a window of any shape, the whole picture and the start of each passage 
   set_time_limit(8m)
   (width, height) = each(windows)
   is_holding = each(false, true)
-  tab = wake()
-  tab.resize(width, height)
-  tab.set_reduced_motion(true)
+  tab = wake(window: (width, height), is_still: true)
   for index, reach in way_to(:avenue) {
     if is_holding {
       tab.click("Remember {[Home.cottage, :terrace, :avenue][index].title}")
@@ -301,9 +276,7 @@ pub fn expect_start_in_view(tab: BrowserTab, passage: Str, height: Int) {
 test "in a window that's too short for everything, each press is answered where it can be read" {
   set_time_limit(4m)
   (width, height) = each((320, 256), (740, 280))
-  tab = wake()
-  tab.resize(width, height)
-  tab.set_reduced_motion(true)
+  tab = wake(window: (width, height), is_still: true)
   for (label, passage) in [
     ("Remember Larch Avenue", "#recollection"),
     ("Count the stairs", "#step-0"),
@@ -322,9 +295,7 @@ test "in a window that's too short for everything, each press is answered where 
 }
 
 test "on a phone, an answer is shown from its start when a home is held in mind" {
-  tab = wake()
-  tab.resize(390, 664)
-  tab.set_reduced_motion(true)
+  tab = wake(window: (390, 664), is_still: true)
   tab.click("Remember Larch Avenue")
   tab.click("Count the stairs")
   expect_in_view(tab, "#step-0 p", 664)
@@ -332,9 +303,7 @@ test "on a phone, an answer is shown from its start when a home is held in mind"
 
 test "on a short phone, the whole picture, the count and the answer stay in view together" {
   (width, height) = each((375, 553), (320, 568))
-  tab = wake()
-  tab.resize(width, height)
-  tab.set_reduced_motion(true)
+  tab = wake(window: (width, height), is_still: true)
   tab.click("Remember Larch Avenue")
   tab.click("Count the stairs")
   expect tab.texts(role(:status)) == ["Four homes are still standing."]
@@ -349,9 +318,7 @@ test "on a short phone, the whole picture, the count and the answer stay in view
 test "on a short phone, each home's hints, morning and ending leave everything in view" {
   set_time_limit(8m)
   ((width, height), home) = (each((375, 553), (320, 568)), each(Home.all))
-  tab = wake()
-  tab.resize(width, height)
-  tab.set_reduced_motion(true)
+  tab = wake(window: (width, height), is_still: true)
   tab.click("Remember {home.title}")
   expect_in_view(tab, "#recollection p", height)
   for index, reach in way_to(home) {
@@ -368,9 +335,7 @@ test "on a short phone, each home's hints, morning and ending leave everything i
 }
 
 test "on a short phone, letting go of a home goes back to the start of the newest passage" {
-  tab = wake()
-  tab.resize(375, 553)
-  tab.set_reduced_motion(true)
+  tab = wake(window: (375, 553), is_still: true)
   tab.click("Count the stairs")
   for _ in 0..2 {
     tab.click("Remember Larch Avenue")

@@ -1,22 +1,19 @@
 import random
 import test_tabs { BrowserTab, css, role, wait }
-import ./album { store_had }
-import ./app { expect_in_view, expect_new_night, reach_morning, standing, wake }
-import ./keepsakes_view { chosen, earning_all, offered, wake_with }
+import ./app { expect_in_view }
+import ./helpers/albums { earning_all, store_found, store_had }
+import ./helpers/playing {
+  chosen, click_all, earn_and_take, expect_new_night, offered, reach_morning, reload, standing,
+  wake,
+}
 import ./mornings
 import ./telling
 
 with test_tabs
 
-fn reload(tab: BrowserTab) {
-  tab.reload()
-  tab.set_frame_rate(1)
-}
-
 test "a reload keeps the answers, the homes, the held home and the call" {
   tab = wake()
-  for label in ["Count the stairs", "Call Mam", "Remember Shingle End"] { tab.click(label) }
-
+  click_all(tab, ["Count the stairs", "Call Mam", "Remember Shingle End"])
   reload(tab)
   expect tab.texts(css(".sensation"))
     == [telling.prose(:thirteen_stairs), telling.prose(:silence(:mam))]
@@ -29,8 +26,7 @@ test "a reload keeps the answers, the homes, the held home and the call" {
 test "a reload before the light still brings it, and one after it keeps the morning" {
   set_time_limit(2m)
   tab = wake()
-  for label in ["Count the stairs", "Pace to the door", "Call Anselm"] { tab.click(label) }
-
+  click_all(tab, ["Count the stairs", "Pace to the door", "Call Anselm"])
   reload(tab)
   expect tab.texts(role(:status)) == ["Only one is left."]
   wait(5s)
@@ -96,7 +92,7 @@ fn saved_as(reaches: Str, pastimes: Str = "") -> Text {
 test "a saved night that's unreadable or impossible gives way to a new one, and the album stays" {
   set_time_limit(4m)
   tab = wake()
-  tab.store(:local, "mornings", `{"mornings":["boat","cottage"]}`)
+  store_found(tab, [:boat, :cottage])
   for damaged in [
     "[castle",
     "",
@@ -143,9 +139,7 @@ test "wherever random play has got to, a reload shows the same page" {
 
 test "on a short phone, a reload opens at the newest passage" {
   set_time_limit(2m)
-  tab = wake()
-  tab.resize(375, 553)
-  tab.set_reduced_motion(true)
+  tab = wake(window: (375, 553), is_still: true)
   for (label, newest) in [
     ("Count the stairs", "#step-0 p"),
     ("Remember Larch Avenue", "#recollection p"),
@@ -171,7 +165,8 @@ test "a saved keepsake comes back only if it has been earned" {
 
 test "a reload keeps the keepsake, its finding and its gift" {
   set_time_limit(2m)
-  tab = wake_with(:salt)
+  tab = wake()
+  earn_and_take(tab, :salt)
   reload(tab)
   expect chosen(tab) == ["A twist of salt"]
   tab.click("Feel under the pillow")
@@ -198,7 +193,7 @@ test "a reload keeps the keepsake, its finding and its gift" {
 test "a saved call with a keepsake, or a gift that wasn't found, gives a new night, and the album stays" {
   set_time_limit(4m)
   tab = wake()
-  tab.store(:local, "mornings", `{"mornings":["boat","cottage"]}`)
+  store_found(tab, [:boat, :cottage])
   store_had(tab, [earning_all[2], earning_all[4]])
   had = tab.stored(:local, "pastimes")
   carrying = `{"keepsake":"feather","reaches":[{"sense":"stairs"}],"is_light":false,"pastimes":[],"is_recalling":false}`

@@ -1,7 +1,9 @@
-import test_tabs { BrowserTab, css, open_blank_tab, role, wait }
-import ./album { store_had }
-import ./app { expect_in_view, reach_morning, standing, wake, windows }
-import ./homes { Home }
+import test_tabs { BrowserTab, css, role, wait }
+import ./app { expect_in_view, windows }
+import ./helpers/albums { earning_all, store_had }
+import ./helpers/playing {
+  chosen, click_all, earn_and_take, offered, pillow_hint, reach_morning, standing, wake,
+}
 import ./keepsakes { Keepsake }
 import ./morning { Pastime, way_to_give }
 import ./mornings
@@ -9,35 +11,8 @@ import ./telling
 
 with test_tabs
 
-pub const earning_all: List<(Home, Pastime)> = [
-  (:terrace, :lingering),
-  (:bakery, :breakfast),
-  (:boat, :outdoors),
-  (:avenue, :outdoors),
-  (:cottage, :breakfast),
-  (:annex, :breakfast),
-]
-
-// A new night in which this keepsake, alone, has been earned and put under the pillow.
-pub fn wake_with(keepsake: Keepsake) -> BrowserTab {
-  tab = wake()
-  store_had(tab, [earning_all[Int(keepsake)]])
-  tab.click(keepsake.title)
-  tab
-}
-
-pub fn offered(tab: BrowserTab) -> List<Text> { tab.texts(css("#keepsakes button span")) }
-
-pub fn chosen(tab: BrowserTab) -> List<Text> {
-  tab.texts(css("#keepsakes [aria-pressed=true] span"))
-}
-
 fn notices(tab: BrowserTab) -> List<Text> {
   tab.texts(css("#story p, #choices p")).filter(line => line.contains("can’t reach"))
-}
-
-fn pillow_hint(tab: BrowserTab) -> Text? {
-  tab.attribute("Feel under the pillow", "aria-description")
 }
 
 test "nothing is offered until it's earned, and then it's offered in every tab, but not chosen" {
@@ -86,7 +61,8 @@ test "the penny is lost by feeling for it too soon, or too late" {
     "The penny can’t reach Kit tonight. It will keep for another night.",
     "The penny can’t reach Kit tonight.",
   ]
-  tab = wake_with(:penny)
+  tab = wake()
+  earn_and_take(tab, :penny)
   tab.click("Remember The garden room")
   expect pillow_hint(tab) == "it’s there, in 2 of 6" and notices(tab) == []
   tab.click("Feel under the pillow")
@@ -111,7 +87,8 @@ test "the penny is lost by feeling for it too soon, or too late" {
 
 test "the page says at once that the clip can't reach Bosun, although Shingle End stands" {
   set_time_limit(2m)
-  tab = wake_with(:clip)
+  tab = wake()
+  earn_and_take(tab, :clip)
   tab.click("Feel under the pillow")
   expect tab.has_text(css(".sensation"), "It is there: the clip")
     and standing(tab) == ["29", "43", "66"]
@@ -130,11 +107,9 @@ test "the page says at once that the clip can't reach Bosun, although Shingle En
 
 test "the clip that goes round your wrist at night is still there in the morning" {
   set_time_limit(2m)
-  tab = wake_with(:clip)
-  for label in ["Feel for a switch", "Reach across the bed", "Feel under the pillow"] {
-    tab.click(label)
-  }
-
+  tab = wake()
+  earn_and_take(tab, :clip)
+  click_all(tab, ["Feel for a switch", "Reach across the bed", "Feel under the pillow"])
   wait(6s)
   expect tab.has_text(css("#step-2"), "You put it round your wrist")
   expect tab.has_text(css("#gift"), "still round your wrist")
@@ -143,21 +118,11 @@ test "the clip that goes round your wrist at night is still there in the morning
 }
 
 test "a keepsake that's under the pillow when the album is cleared can still be taken out" {
-  tab = wake_with(:salt)
+  tab = wake()
+  earn_and_take(tab, :salt)
   tab.store(:local, "pastimes", none)
   tab.click("A twist of salt")
   expect offered(tab) == [] and tab.is_enabled("Call Mam")
-}
-
-pub fn phone(width: Int, height: Int) -> BrowserTab {
-  tab = open_blank_tab()
-  tab.add_touch_screen()
-  tab.resize(width, height)
-  tab.set_reduced_motion(true)
-  tab.visit("/")
-  tab.set_frame_rate(1)
-  store_had(tab, earning_all)
-  tab
 }
 
 fn expect_in_story(tab: BrowserTab, keepsake: Keepsake) {
@@ -168,7 +133,8 @@ fn expect_in_story(tab: BrowserTab, keepsake: Keepsake) {
 test "on a short phone, each of the six keepsakes can be chosen by touch and by keyboard" {
   set_time_limit(8m)
   (width, height) = each((375, 553), (320, 568))
-  tab = phone(width, height)
+  tab = wake(window: (width, height), is_still: true, has_touch: true)
+  store_had(tab, earning_all)
   expect_in_view(tab, "#waking", height)
   tab.tap("Take a keepsake")
   expect_in_view(tab, "#keepsakes button", height)
@@ -189,7 +155,9 @@ test "on a short phone, each of the six keepsakes can be chosen by touch and by 
 }
 
 fn expect_errand_in_view(keepsake: Keepsake, width: Int, height: Int) {
-  (tab, home) = (phone(width, height), keepsake.destination)
+  home = keepsake.destination
+  tab = wake(window: (width, height), is_still: true, has_touch: true)
+  store_had(tab, earning_all)
   tab.click(keepsake.title)
   tab.click("Remember {home.title}")
   expect_in_view(tab, "#recollection p", height)

@@ -1,4 +1,4 @@
-import ./reading { mentions }
+import ./helpers/reading { mentions }
 
 // Homes that give the same answer remember it differently. These are in the order of the senses.
 table keepsakes(home: Home) -> List<Text> {

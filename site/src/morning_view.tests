@@ -1,18 +1,11 @@
 import test_tabs { BrowserTab, css, role, wait }
-import ./album { store_had }
-import ./app { standing, wake }
+import ./helpers/albums { earning_all, store_found, store_had }
+import ./helpers/playing { bring, chosen, click_all, earn_and_take, offered, standing, wake }
 import ./homes { Home }
 import ./keepsakes { Keepsake }
-import ./keepsakes_view { chosen, earning_all, offered, wake_with }
 import ./morning { way_to_give }
-import ./telling
 
 with test_tabs
-
-pub fn bring(tab: BrowserTab, keepsake: Keepsake) {
-  for reach in way_to_give(keepsake) { tab.click(telling.label(reach)) }
-  wait(6s)
-}
 
 fn open_pastimes(tab: BrowserTab) -> List<Text> {
   tab.texts(css(".pastimes button:enabled:not(.sleep)"))
@@ -20,7 +13,8 @@ fn open_pastimes(tab: BrowserTab) -> List<Text> {
 
 test "the penny is carried to Kit, and the next night starts with nothing under the pillow" {
   set_time_limit(2m)
-  tab = wake_with(:penny)
+  tab = wake()
+  earn_and_take(tab, :penny)
   tab.click("Lie still and listen")
   expect standing(tab) == ["29", "43", "66", "84"]
   tab.click("Feel for a switch")
@@ -54,9 +48,9 @@ test "the penny is carried to Kit, and the next night starts with nothing under 
 
 test "Mam can have the feather only if it's found, and it's kept if the morning goes on other things" {
   set_time_limit(2m)
-  tab = wake_with(:feather)
-  for label in ["Count the stairs", "Pace to the door"] { tab.click(label) }
-
+  tab = wake()
+  earn_and_take(tab, :feather)
+  click_all(tab, ["Count the stairs", "Pace to the door"])
   expect standing(tab) == ["7", "43"] and tab.count(css("#stranded")) == 0
   tab.click("Feel for a switch")
   wait(6s)
@@ -79,11 +73,9 @@ test "Mam can have the feather only if it's found, and it's kept if the morning 
 }
 
 test "a keepsake that's found, but brought to another home, is no gift there" {
-  tab = wake_with(:clip)
-  for label in ["Feel under the pillow", "Count the stairs", "Feel for a switch"] {
-    tab.click(label)
-  }
-
+  tab = wake()
+  earn_and_take(tab, :clip)
+  click_all(tab, ["Feel under the pillow", "Count the stairs", "Feel for a switch"])
   wait(6s)
   expect tab.has_text(role(:status), "Larch Avenue.") and open_pastimes(tab).size == 3
   expect tab.count(css("#gift")) == 0 and tab.count(css("#stranded")) == 1
@@ -92,11 +84,7 @@ test "a keepsake that's found, but brought to another home, is no gift there" {
 test "the new last words end a morning with a gift once all six are given, and no other morning" {
   set_time_limit(4m)
   tab = wake()
-  tab.store(
-    :local,
-    "mornings",
-    `{"mornings":["terrace","bakery","boat","avenue","cottage","annex"]}`,
-  )
+  store_found(tab, Home.all)
   store_had(tab, earning_all + Home.all[..4].map(home => (home, Pastime.gift)))
   for (keepsake, first, second, due) in [
     (Keepsake.penny, Pastime.gift, Pastime.outdoors, mornings.last_words),

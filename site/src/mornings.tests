@@ -1,5 +1,5 @@
 import ./keepsakes { Keepsake }
-import ./reading { mentions, people_in }
+import ./helpers/reading { mentions, people_in }
 import ./telling
 
 // What a reader should find in each morning. It's written by hand, and not taken from the prose's

@@ -1,7 +1,6 @@
 import test_tabs { BrowserTab, css, role }
-import ./app { standing, wake }
+import ./helpers/playing { click_all, earn_and_take, standing, wake }
 import ./homes { all_reaches }
-import ./keepsakes_view { wake_with }
 import ./night { Night, all_nights }
 
 // Each button, and what it finds in each home from the earliest to the last. It's written by hand,
@@ -89,8 +88,7 @@ fn expect_answers(tab: BrowserTab, tonight: Night) {
 test "a grayed name says whether that person is here, to the eye and to a screen reader"
     with test_tabs {
   tab = wake()
-  for label in ["Reach across the bed", "Pace to the door", "Put a foot down"] { tab.click(label) }
-
+  click_all(tab, ["Reach across the bed", "Pace to the door", "Put a foot down"])
   expect tab.texts(css(".homes li:not(.erased) .title")) == ["The narrowboat", "Larch Avenue"]
   expect tab.texts(css(".names button:disabled"))
     == ["Mam not here", "Bernie not here", "Anselm here", "Bosun not here", "Kit not here"]
@@ -161,7 +159,8 @@ test "in every position with the penny or the salt, the pillow's hint and the no
   expect nights.size == if keepsake == :penny { 43 } else { 46 }
   batches = nights.chunks(12).list()
   batch = batches[each(0..batches.size)]
-  tab = wake_with(keepsake)
+  tab = wake()
+  earn_and_take(tab, keepsake)
   for tonight in batch {
     for step in tonight.steps { tab.click(telling.label(step.reach)) }
     expect standing(tab) == tonight.possible.map(home => "{home.age}")

@@ -1,13 +1,12 @@
-import test_tabs { BrowserTab, TestColor, css, open_blank_tab, wait }
-import ./album { store_had }
-import ./app { reach_morning, wake }
+import test_tabs { BrowserTab, TestColor, css, wait }
+import ./helpers/albums { earning_all, store_found, store_had }
+import ./helpers/playing { bring, click_all, reach_morning, reload, wake }
 import ./homes { Home, Reach }
 import ./keepsakes { Keepsake }
-import ./keepsakes_view { earning_all }
 import ./model/solid { Color, Solid }
 import ./model/staging { Figure }
 import ./model/walk
-import ./morning { Morning, Pastime, gift_morning_in, morning_in, way_to, way_to_give }
+import ./morning { Morning, Pastime, gift_morning_in, morning_in, way_to }
 import ./mornings
 import ./night { Night, night_after }
 import ./picture/camera { Camera }
@@ -17,14 +16,8 @@ import ./telling
 
 with test_tabs
 
-fn open_still_tab() -> BrowserTab {
-  tab = open_blank_tab()
-  tab.set_reduced_motion(true)
-  tab.visit("/")
-  tab.set_frame_rate(4)
-  wait(1s)
-  tab
-}
+// The picture is first painted on its second frame, and a tab has one a second.
+const until_painted = 2s
 
 fn canvas_of(tab: BrowserTab) -> Area {
   box = tab.bounding_box(css("canvas"))
@@ -51,7 +44,8 @@ fn is_close(color: TestColor, red: Int, green: Int, blue: Int) -> Bool {
 }
 
 test "all six plans are drawn, each in its own ink" {
-  tab = open_still_tab()
+  tab = wake(is_still: true)
+  wait(until_painted)
   expect is_close(color_on(tab, [], :terrace, Point(8, 2)), 242, 145, 126)
   expect is_close(color_on(tab, [], :bakery, Point(3, 7.7)), 240, 198, 116)
   expect is_close(color_on(tab, [], :boat, Point(1.6, 0.6)), 111, 214, 184)
@@ -61,7 +55,8 @@ test "all six plans are drawn, each in its own ink" {
 }
 
 test "a plan that's ruled out is erased, and the others stay" {
-  tab = open_still_tab()
+  tab = wake(is_still: true)
+  wait(until_painted)
   tab.click("Count the stairs")
   wait(1s)
   expect color_on(tab, [:sense(:stairs)], :boat, Point(1.6, 0.6)).a == 0
@@ -86,8 +81,8 @@ fn wall_opacities(tab: BrowserTab, tonight: Night, home: Home) -> List<Int> {
 test "after every reach, the plans that are painted are just those of the homes that are left" {
   set_time_limit(4m)
   goal = each(Home.terrace, Home.annex)
-  tab = open_still_tab()
-  tab.set_frame_rate(1)
+  tab = wake(is_still: true)
+  wait(until_painted)
   var tonight = Night()
   for reach in way_to(goal) {
     expect tonight.dare(reach)
@@ -102,17 +97,18 @@ test "after every reach, the plans that are painted are just those of the homes 
 }
 
 test "finding the way erases all five lost plans, and leaves the one that's held" {
-  tab = open_still_tab()
-  tab.store(:local, "mornings", `{"mornings":["cottage"]}`)
-  for label in ["Remember Shingle End", "Find the way there"] { tab.click(label) }
-
+  tab = wake(is_still: true)
+  wait(until_painted)
+  store_found(tab, [:cottage])
+  click_all(tab, ["Remember Shingle End", "Find the way there"])
   wait(1s)
   tonight = night_after(way_to(:cottage))
   expect Home.all.filter(home => not wall_opacities(tab, tonight, home).has(0)) == [:cottage]
 }
 
 test "the plan that's held in mind brightens, and the others dim" {
-  tab = open_still_tab()
+  tab = wake(is_still: true)
+  wait(until_painted)
   terrace = color_on(tab, [], :terrace, Point(8, 2)).a
   bakery = color_on(tab, [], :bakery, Point(3, 7.7)).a
   tab.click("Remember Gasworks Terrace")
@@ -122,7 +118,8 @@ test "the plan that's held in mind brightens, and the others dim" {
 }
 
 test "the morning at Shingle End has a beach and a sea, and the next night is dark again" {
-  tab = open_still_tab()
+  tab = wake(is_still: true)
+  wait(until_painted)
   reach_morning(tab, :cottage)
   wait(1s)
   expect is_close(color_on(tab, way_to(:cottage), :cottage, Point(8, 6.4)), 228, 211, 175)
@@ -134,7 +131,8 @@ test "the morning at Shingle End has a beach and a sea, and the next night is da
 }
 
 test "the player's figure, in red, goes to where the morning is being spent" {
-  tab = open_still_tab()
+  tab = wake(is_still: true)
+  wait(until_painted)
   reach_morning(tab, :cottage)
   wait(1s)
   (by_the_bed, by_the_sea) = (Point(2, 0.7, z: 2.6), Point(8.6, 4.4, z: 0.65))
@@ -146,7 +144,8 @@ test "the player's figure, in red, goes to where the morning is being spent" {
 }
 
 test "counting the stairs leaves a footfall on the last of them" {
-  tab = open_still_tab()
+  tab = wake(is_still: true)
+  wait(until_painted)
   last_tread = Point(8, 4.9)
   expect color_on(tab, [], :cottage, last_tread).a == 0
   tab.click("Count the stairs")
@@ -221,8 +220,8 @@ fn looks_like(color: TestColor, due: Color) -> Bool {
 test "each morning is painted with its own people, walls, covers and ground" {
   set_time_limit(4m)
   home = each(Home.all)
-  tab = open_still_tab()
-  tab.set_frame_rate(1)
+  tab = wake(is_still: true)
+  wait(until_painted)
   reach_morning(tab, home)
   wait(1s)
   unseen = sights(home)
@@ -253,8 +252,8 @@ test "in every pastime and ending, each person can be seen where the scene puts 
   set_time_limit(8m)
   (home, pastimes) =
     (each(Home.all), each([Pastime.lingering, :breakfast], [:breakfast, :outdoors]))
-  tab = open_still_tab()
-  tab.set_frame_rate(1)
+  tab = wake(is_still: true)
+  wait(until_painted)
   reach_morning(tab, home)
   var today = morning_in(home)
   for pastime in pastimes {
@@ -272,8 +271,8 @@ test "in every pastime and ending, each person can be seen where the scene puts 
 }
 
 test "as the light comes on in the narrowboat, no name is written over Anselm" {
-  tab = open_still_tab()
-  tab.set_frame_rate(1)
+  tab = wake(is_still: true)
+  wait(until_painted)
   reach_morning(tab, :boat)
   wait(1s)
   anselm = walk.figures(morning_in(:boat), 0.0)[1].area.center()
@@ -287,8 +286,8 @@ test "as the light comes on in the narrowboat, no name is written over Anselm" {
 
 test "at Gasworks Terrace, Mam is beside you at the back door when the morning has ended" {
   set_time_limit(2m)
-  tab = open_still_tab()
-  tab.set_frame_rate(1)
+  tab = wake(is_still: true)
+  wait(until_painted)
   reach_morning(tab, :terrace)
   tab.click("Go down and have your hair done")
   tab.click("Melt a hole in the frost with Col")
@@ -325,7 +324,7 @@ test "after a reload the morning goes on from where it stood, and ends with you 
   tab = wake()
   reach_morning(tab, :avenue)
   tab.click("Make a Roman")
-  tab.reload()
+  reload(tab)
   tab.set_frame_rate(2)
   wait(1s)
   var today = morning_in(:avenue)
@@ -340,14 +339,15 @@ test "after a reload the morning goes on from where it stood, and ends with you 
   expect missing_from(tab, today, 2) == ["you", "Anselm", "Josie"]
   expect missing_from(tab, today, 3) == []
 
-  tab.reload()
+  reload(tab)
   tab.set_frame_rate(2)
   wait(1s)
   expect missing_from(tab, today, 3) == []
 }
 
 test "finding a keepsake leaves a glint round the pillow" {
-  tab = open_still_tab()
+  tab = wake(is_still: true)
+  wait(until_painted)
   store_had(tab, earning_all)
   tab.click("A bicycle clip")
   ray = Point(0.314, -0.296)
@@ -360,13 +360,11 @@ test "finding a keepsake leaves a glint round the pillow" {
 test "in every gift's scene, and the ending after it, each person can be seen" {
   set_time_limit(8m)
   keepsake = each(Keepsake.all)
-  tab = open_still_tab()
-  tab.set_frame_rate(1)
+  tab = wake(is_still: true)
+  wait(until_painted)
   store_had(tab, earning_all)
   tab.click(keepsake.title)
-  for reach in way_to_give(keepsake) { tab.click(telling.label(reach)) }
-
-  wait(6s)
+  bring(tab, keepsake)
   var today = gift_morning_in(keepsake.destination)
   for pastime in [Pastime.outdoors, :gift] {
     today.spend(pastime)

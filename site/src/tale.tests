@@ -1,5 +1,6 @@
 import test_tabs { BrowserTab, css, wait }
-import ./app { wake }
+import ./helpers/albums { store_found }
+import ./helpers/playing { wake }
 import ./morning { way_to }
 import ./mornings
 import ./telling
@@ -23,7 +24,7 @@ fn fidget(tab: BrowserTab) {
   tab.show()
   tab.resize(390, 800)
   tab.resize(1280, 800)
-  tab.store(:local, "mornings", `{"mornings":["boat"]}`)
+  store_found(tab, [:boat])
   wait(1s)
 }
 

@@ -1,5 +1,5 @@
 import ./homes { Sense }
-import ./reading { counts_to, mentions, people_in }
+import ./helpers/reading { counts_to, mentions, people_in }
 
 // The words by which a reader would tell each sensation from its rivals.
 table telltale(sensation: Sensation) -> Str {

@@ -1,5 +1,5 @@
 import test_tabs { css, role }
-import ./app { wake }
+import ./helpers/playing { wake }
 import ./homes { Home, Reach, all_reaches }
 import ./night { Night, night_after }
 
@@ -51,9 +51,7 @@ test "the help always has a next step, and every way of following it ends in the
 }
 
 test "the help explains keepsakes, and opens at its title on a short phone" with test_tabs {
-  tab = wake()
-  tab.resize(320, 568)
-  tab.set_reduced_motion(true)
+  tab = wake(window: (320, 568), is_still: true)
   tab.click("How the dark answers")
   for rule in ["you can call no name", "In a tie, it is there.", "wake in the home it is for"] {
     expect tab.has_text(role(:dialog), rule)

@@ -1,30 +1,13 @@
 import test_tabs { BrowserTab, css, role, wait }
-import ./album { store_had }
-import ./app { expect_in_view, expect_start_in_view, reach_morning, standing, wake, windows }
-import ./keepsakes_view { earning_all, phone }
+import ./app { expect_in_view, expect_start_in_view, windows }
+import ./helpers/albums { earning_all, store_found, store_had }
+import ./helpers/playing { click_all, reach_morning, reload, standing, wake }
 import ./morning { way_to }
 import ./telling
 
 with test_tabs
 
 const button = "Find the way there"
-
-fn find_all_mornings(tab: BrowserTab) {
-  tab.store(
-    :local,
-    "mornings",
-    `{"mornings":["terrace","bakery","boat","avenue","cottage","annex"]}`,
-  )
-}
-
-// A new night, with all six mornings found, in which these buttons have been pressed.
-fn wake_and_press(labels: [Str]) -> BrowserTab {
-  tab = wake()
-  find_all_mornings(tab)
-  for label in labels { tab.click(label) }
-
-  tab
-}
 
 fn reaches_told(tab: BrowserTab) -> List<Text> { tab.texts(css("[id^=step-] h2")) }
 
@@ -56,7 +39,9 @@ test "the button is offered in every tab, just while a home whose morning has be
 }
 
 test "the button goes if the album is cleared in another tab" {
-  tab = wake_and_press(["Remember The narrowboat"])
+  tab = wake()
+  store_found(tab, Home.all)
+  tab.click("Remember The narrowboat")
   expect tab.is_visible(button)
   tab.store(:local, "mornings", none)
   expect tab.count(css(".way")) == 0
@@ -64,7 +49,9 @@ test "the button goes if the album is cleared in another tab" {
 
 test "the button makes its reaches at once, each with its passage, and the light comes as usual" {
   set_time_limit(2m)
-  tab = wake_and_press(["Remember Shingle End"])
+  tab = wake()
+  store_found(tab, Home.all)
+  tab.click("Remember Shingle End")
   tab.double_click(button)
   expect reaches_told(tab) == ["Feel for a switch", "Reach across the bed", "Call Bosun"]
   expect tab.texts(css(".sensation"))
@@ -78,7 +65,9 @@ test "the button makes its reaches at once, each with its passage, and the light
 test "from the start, the button names each home to a screen reader, and leads there" {
   set_time_limit(4m)
   home = each(Home.all)
-  tab = wake_and_press(["Remember {home.title}"])
+  tab = wake()
+  store_found(tab, Home.all)
+  tab.click("Remember {home.title}")
   expect tab.attribute(button, "aria-description") == "Leads to {home.title}, at {home.age}."
   tab.click(button)
   expect reaches_told(tab) == way_to(home).map(telling.label)
@@ -88,7 +77,9 @@ test "from the start, the button names each home to a screen reader, and leads t
 test "part way through a night, the button's reaches follow your own" {
   set_time_limit(2m)
   (home, next) = each((Home.avenue, "Call Josie"), (Home.cottage, "Feel for a switch"))
-  tab = wake_and_press(["Lie still and listen", "Remember {home.title}", button])
+  tab = wake()
+  store_found(tab, Home.all)
+  click_all(tab, ["Lie still and listen", "Remember {home.title}", button])
   expect reaches_told(tab) == ["Lie still and listen", next, "Count the stairs"]
   expect tab.has_text(css("#step-1"), telling.prose(:voice(:josie))) == (home == :avenue)
   expect_light(tab, home, after: 6s)
@@ -96,9 +87,10 @@ test "part way through a night, the button's reaches follow your own" {
 
 test "after a call the button makes no other, and a reload keeps all that it did" {
   set_time_limit(2m)
-  tab = wake_and_press(["Count the stairs", "Call Mam", "Remember Larch Avenue", button])
-  tab.reload()
-  tab.set_frame_rate(1)
+  tab = wake()
+  store_found(tab, Home.all)
+  click_all(tab, ["Count the stairs", "Call Mam", "Remember Larch Avenue", button])
+  reload(tab)
   expect reaches_told(tab)
     == ["Count the stairs", "Call Mam", "Feel the covers", "Pace to the door"]
   expect_light(tab, :avenue, after: 3s)
@@ -106,15 +98,18 @@ test "after a call the button makes no other, and a reload keeps all that it did
 
 test "after a reload in the dark the button is still there, and the light takes six seconds" {
   set_time_limit(2m)
-  tab = wake_and_press(["Count the stairs", "Remember Over the bakery"])
-  tab.reload()
-  tab.set_frame_rate(1)
+  tab = wake()
+  store_found(tab, Home.all)
+  click_all(tab, ["Count the stairs", "Remember Over the bakery"])
+  reload(tab)
   tab.click(button)
   expect_light(tab, :bakery, after: 6s)
 }
 
 test "a home that stands with no way left to it has no button, and the page says so" {
-  tab = wake_and_press(["Remember Shingle End", "Count the stairs"])
+  tab = wake()
+  store_found(tab, Home.all)
+  click_all(tab, ["Remember Shingle End", "Count the stairs"])
   expect tab.texts(css(".way")) == [button]
   tab.click("Call Mam")
   expect standing(tab) == ["20", "43", "66"] and not tab.is_visible(button)
@@ -123,13 +118,12 @@ test "a home that stands with no way left to it has no button, and the page says
 
 test "a night with a keepsake has no button, until the keepsake is taken out" {
   set_time_limit(2m)
-  tab = wake_and_press([])
+  tab = wake()
+  store_found(tab, Home.all)
   store_had(tab, earning_all)
-  for label in ["Col’s penny", "Remember The garden room"] { tab.click(label) }
-
+  click_all(tab, ["Col’s penny", "Remember The garden room"])
   expect tab.count(css(".way")) == 0
-  for label in ["Col’s penny", button] { tab.click(label) }
-
+  click_all(tab, ["Col’s penny", button])
   expect_light(tab, :annex, after: 6s)
 }
 
@@ -147,8 +141,9 @@ fn expect_last_passage_in_view(tab: BrowserTab, home: Home, height: Int) {
 test "on a short phone, each home's button is in view, and works by touch and by keyboard" {
   set_time_limit(8m)
   (width, height) = each((375, 553), (320, 568))
-  tab = phone(width, height)
-  find_all_mornings(tab)
+  tab = wake(window: (width, height), is_still: true, has_touch: true)
+  store_had(tab, earning_all)
+  store_found(tab, Home.all)
   for home in Home.all {
     tab.tap("Remember {home.title}")
     expect_in_view(tab, "#recollection p", height)
@@ -173,8 +168,9 @@ test "on a short phone, each home's button is in view, and works by touch and by
 
 test "on the smallest sideways phone, with every keepsake offered, a memory's first line is whole" {
   set_time_limit(2m)
-  tab = phone(568, 320)
-  find_all_mornings(tab)
+  tab = wake(window: (568, 320), is_still: true, has_touch: true)
+  store_had(tab, earning_all)
+  store_found(tab, Home.all)
   tab.tap("Remember Larch Avenue")
   expect_start_in_view(tab, "#recollection", 320)
   expect_in_view(tab, "#recollection p", 320)
@@ -184,20 +180,17 @@ test "on the smallest sideways phone, with every keepsake offered, a memory's fi
 test "in a window of any shape, the button, or the note in its place, leaves everything in view" {
   set_time_limit(8m)
   (width, height) = each(windows)
-  tab = wake_and_press([])
-  tab.resize(width, height)
-  tab.set_reduced_motion(true)
+  tab = wake(window: (width, height), is_still: true)
+  store_found(tab, Home.all)
   for home in Home.all {
     tab.click("Remember {home.title}")
     expect_in_view(tab, "#recollection p", height)
     expect_button_in_view(tab)
   }
 
-  for label in ["Call Kit", "Remember Shingle End"] { tab.click(label) }
-
+  click_all(tab, ["Call Kit", "Remember Shingle End"])
   expect_in_view(tab, "#recollection p", height)
   expect tab.is_visible("No way there tonight")
-  for label in ["Remember Larch Avenue", button] { tab.click(label) }
-
+  click_all(tab, ["Remember Larch Avenue", button])
   expect_in_view(tab, "#step-{reaches_told(tab).size - 1} p", height)
 }
