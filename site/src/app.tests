@@ -1,4 +1,4 @@
-import test_tabs { BrowserTab, css, role, wait }
+import test_tabs { css, role, wait }
 import ./helpers/playing { expect_new_night, reach_morning, standing, wake }
 import ./homes { Home }
 import ./keepsakes
@@ -183,164 +183,4 @@ test "the chimes are off until they're asked for, and a night can be played thro
   reach_morning(tab, :avenue)
   expect tab.attribute("Chimes", "aria-pressed") == "true"
     and tab.is_visible(mornings.opening(:avenue))
-}
-
-test "on a phone, the plans, the latest answer and the choices are all on the screen" {
-  tab = wake(window: (390, 800), is_still: true)
-  tab.click("Put a foot down")
-  tab.click("Count the stairs")
-  wait(2s)
-  (plans, answer) = (tab.bounding_box(css("canvas")), tab.bounding_box(css("#step-1 .sensation")))
-  choices = tab.bounding_box(css("#choices"))
-  expect 0.0 < plans.y and plans.y + plans.height < answer.y
-  expect answer.y + answer.height < choices.y and choices.y + choices.height <= 800.0
-  expect not tab.overflows_horizontally(css("html, button"))
-}
-
-test "on a phone that's held sideways, the plans are in view as one of them is erased" {
-  tab = wake(window: (667, 375), is_still: true)
-  tab.click("Breathe in")
-  wait(2s)
-  plans = tab.bounding_box(css("canvas"))
-  expect 0.0 <= plans.y and plans.y + plans.height <= 375.0
-}
-
-// Phones both ways up, a zoomed laptop, and each side of the style sheet's breakpoints.
-pub const windows = [
-  (320, 568),
-  (375, 553),
-  (390, 672),
-  (390, 673),
-  (568, 320),
-  (640, 360),
-  (844, 390),
-  (832, 544),
-  (832, 545),
-  (833, 545),
-  (768, 1024),
-]
-
-// A line of the story on a phone, and the padding that it's read between, in pixels.
-const line_height = 21.1
-const story_padding = 33.6
-
-// The line under the title, the whole picture, the first line of these paragraphs and the choices.
-pub fn expect_in_view(tab: BrowserTab, paragraphs: Str, height: Int) {
-  wait(2s)
-  (status, plans) = (tab.bounding_box(role(:status)), tab.bounding_box(css("canvas")))
-  expect 0.0 <= status.y and status.y + status.height <= plans.y + 0.1
-  expect plans.height >= 150.0 and plans.y + plans.height <= F64(height)
-
-  (story, words) = (tab.bounding_box(css("#story")), tab.bounding_boxes(css(paragraphs))[0])
-  choices = tab.bounding_box(css("#choices"))
-  expect 0.0 <= story.y <= words.y and words.y + line_height < choices.y
-  expect choices.y + choices.height <= F64(height)
-
-  // The smallest sideways phone has never had room for four lines.
-  expect story.height >= 4.0 * line_height + story_padding or height == 320
-  expect not tab.overflows_horizontally(css("html, button"))
-}
-
-test "in a window of any shape, the whole picture and the start of each passage are in view" {
-  set_time_limit(8m)
-  (width, height) = each(windows)
-  is_holding = each(false, true)
-  tab = wake(window: (width, height), is_still: true)
-  for index, reach in way_to(:avenue) {
-    if is_holding {
-      tab.click("Remember {[Home.cottage, :terrace, :avenue][index].title}")
-      expect_in_view(tab, "#recollection p", height)
-    }
-
-    tab.click(telling.label(reach))
-    expect_in_view(tab, "#step-{index} p", height)
-  }
-
-  wait(4s)
-  expect_in_view(tab, "#morning p", height)
-  tab.click(mornings.invitation(:avenue, :outdoors))
-  expect_in_view(tab, "#pastime-outdoors p", height)
-  tab.click("Start another night")
-  expect_in_view(tab, "#waking", height)
-}
-
-// A passage's heading and whole first line are inside both the story and the window.
-pub fn expect_start_in_view(tab: BrowserTab, passage: Str, height: Int) {
-  wait(2s)
-  (story, heading) = (tab.bounding_box(css("#story")), tab.bounding_box(css("{passage} h2")))
-  words = tab.bounding_boxes(css("{passage} p"))[0]
-  expect max(story.y, 0.0) <= heading.y
-  expect words.y + line_height <= min(story.y + story.height, F64(height))
-}
-
-test "in a window that's too short for everything, each press is answered where it can be read" {
-  set_time_limit(4m)
-  (width, height) = each((320, 256), (740, 280))
-  tab = wake(window: (width, height), is_still: true)
-  for (label, passage) in [
-    ("Remember Larch Avenue", "#recollection"),
-    ("Count the stairs", "#step-0"),
-    ("Pace to the door", "#step-1"),
-    ("Call Anselm", "#step-2"),
-    ("Make a Roman", "#pastime-lingering"),
-    ("Try Anselm’s loaf", "#pastime-breakfast"),
-  ] {
-    tab.click(label)
-    expect_start_in_view(tab, passage, height)
-    expect tab.bounding_box(css("#story")).height >= 4.0 * line_height + story_padding
-    expect not tab.overflows_horizontally(css("html, h1, button"))
-    expect not tab.bounding_box(css("h1")).overlaps(tab.bounding_box(css(".tools")))
-    wait(4s)
-  }
-}
-
-test "on a phone, an answer is shown from its start when a home is held in mind" {
-  tab = wake(window: (390, 664), is_still: true)
-  tab.click("Remember Larch Avenue")
-  tab.click("Count the stairs")
-  expect_in_view(tab, "#step-0 p", 664)
-}
-
-test "on a short phone, the whole picture, the count and the answer stay in view together" {
-  (width, height) = each((375, 553), (320, 568))
-  tab = wake(window: (width, height), is_still: true)
-  tab.click("Remember Larch Avenue")
-  tab.click("Count the stairs")
-  expect tab.texts(role(:status)) == ["Four homes are still standing."]
-  expect_in_view(tab, "#step-0 p", height)
-
-  tab.scroll_by(css(".senses"), 0, 500)
-  expect_in_view(tab, "#step-0 p", height)
-  kit = tab.bounding_box("Call Kit")
-  expect kit.y + kit.height <= F64(height)
-}
-
-test "on a short phone, each home's hints, morning and ending leave everything in view" {
-  set_time_limit(8m)
-  ((width, height), home) = (each((375, 553), (320, 568)), each(Home.all))
-  tab = wake(window: (width, height), is_still: true)
-  tab.click("Remember {home.title}")
-  expect_in_view(tab, "#recollection p", height)
-  for index, reach in way_to(home) {
-    tab.click(telling.label(reach))
-    expect_in_view(tab, "#step-{index} p", height)
-  }
-
-  wait(4s)
-  expect_in_view(tab, "#morning p", height)
-  for pastime in [Pastime.breakfast, :lingering] {
-    tab.click(mornings.invitation(home, pastime))
-    expect_in_view(tab, "#pastime-{pastime.name} p", height)
-  }
-}
-
-test "on a short phone, letting go of a home goes back to the start of the newest passage" {
-  tab = wake(window: (375, 553), is_still: true)
-  tab.click("Count the stairs")
-  for _ in 0..2 {
-    tab.click("Remember Larch Avenue")
-    wait(1s)
-  }
-
-  expect_in_view(tab, "#step-0 p", 553)
 }

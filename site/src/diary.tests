@@ -1,7 +1,7 @@
 import random
 import test_tabs { BrowserTab, css, role, wait }
-import ./app { expect_in_view }
 import ./helpers/albums { earning_all, store_found, store_had }
+import ./helpers/in_view { expect_in_view }
 import ./helpers/playing {
   chosen, click_all, earn_and_take, expect_new_night, offered, reach_morning, reload, standing,
   wake,
@@ -141,10 +141,10 @@ test "on a short phone, a reload opens at the newest passage" {
   set_time_limit(2m)
   tab = wake(window: (375, 553), is_still: true)
   for (label, newest) in [
-    ("Count the stairs", "#step-0 p"),
-    ("Remember Larch Avenue", "#recollection p"),
-    ("Pace to the door", "#step-1 p"),
-    ("Call Anselm", "#step-2 p"),
+    ("Count the stairs", "#step-0"),
+    ("Remember Larch Avenue", "#recollection"),
+    ("Pace to the door", "#step-1"),
+    ("Call Anselm", "#step-2"),
   ] {
     tab.click(label)
     reload(tab)
@@ -154,7 +154,7 @@ test "on a short phone, a reload opens at the newest passage" {
   wait(4s)
   tab.click("Make a Roman")
   reload(tab)
-  expect_in_view(tab, "#pastime-lingering p", 553)
+  expect_in_view(tab, "#pastime-lingering", 553)
 }
 
 test "a saved keepsake comes back only if it has been earned" {

@@ -1,6 +1,6 @@
 import test_tabs { BrowserTab, css, role, wait }
-import ./app { expect_in_view, windows }
 import ./helpers/albums { earning_all, store_had }
+import ./helpers/in_view { expect_button_in_story, expect_in_view, short_phones, windows }
 import ./helpers/playing {
   chosen, click_all, earn_and_take, offered, pillow_hint, reach_morning, standing, wake,
 }
@@ -125,19 +125,14 @@ test "a keepsake that's under the pillow when the album is cleared can still be 
   expect offered(tab) == [] and tab.is_enabled("Call Mam")
 }
 
-fn expect_in_story(tab: BrowserTab, keepsake: Keepsake) {
-  (story, button) = (tab.bounding_box(css("#story")), tab.bounding_box(keepsake.title))
-  expect story.y <= button.y + 0.5 and button.y + button.height <= story.y + story.height + 0.5
-}
-
 test "on a short phone, each of the six keepsakes can be chosen by touch and by keyboard" {
   set_time_limit(8m)
-  (width, height) = each((375, 553), (320, 568))
+  (width, height) = each(short_phones)
   tab = wake(window: (width, height), is_still: true, has_touch: true)
   store_had(tab, earning_all)
   expect_in_view(tab, "#waking", height)
   tab.tap("Take a keepsake")
-  expect_in_view(tab, "#keepsakes button", height)
+  expect_in_view(tab, "#keepsakes", height)
   for keepsake in Keepsake.all {
     tab.tap(keepsake.title)
     expect chosen(tab) == [keepsake.title]
@@ -145,12 +140,12 @@ test "on a short phone, each of the six keepsakes can be chosen by touch and by 
   }
 
   tab.press_in("Change keepsake", "enter")
-  expect_in_view(tab, "#keepsakes button", height)
+  expect_in_view(tab, "#keepsakes", height)
   for keepsake in Keepsake.all {
     tab.press("tab")
     tab.press("enter")
     expect tab.is_focused(keepsake.title) and chosen(tab) == [keepsake.title]
-    expect_in_story(tab, keepsake)
+    expect_button_in_story(tab, keepsake.title)
   }
 }
 
@@ -160,17 +155,17 @@ fn expect_errand_in_view(keepsake: Keepsake, width: Int, height: Int) {
   store_had(tab, earning_all)
   tab.click(keepsake.title)
   tab.click("Remember {home.title}")
-  expect_in_view(tab, "#recollection p", height)
+  expect_in_view(tab, "#recollection", height)
   for index, reach in way_to_give(keepsake) {
     tab.click(telling.label(reach))
-    expect_in_view(tab, "#step-{index} p", height)
+    expect_in_view(tab, "#step-{index}", height)
   }
 
   wait(4s)
-  expect_in_view(tab, "#morning p", height)
+  expect_in_view(tab, "#morning", height)
   for pastime in [Pastime.gift, :breakfast] {
     tab.click(mornings.invitation(home, pastime))
-    expect_in_view(tab, "#pastime-{pastime.name} p", height)
+    expect_in_view(tab, "#pastime-{pastime.name}", height)
   }
 
   tab.click("Sleep, and wake another night")
@@ -179,12 +174,12 @@ fn expect_errand_in_view(keepsake: Keepsake, width: Int, height: Int) {
   // This strands the penny, the feather and the clip.
   tab.click(keepsake.title)
   tab.click("Feel under the pillow")
-  expect_in_view(tab, "#step-0 p", height)
+  expect_in_view(tab, "#step-0", height)
 }
 
 test "on a short phone, each keepsake's night, gift and ending leave everything in view" {
   set_time_limit(8m)
-  (width, height) = each((375, 553), (320, 568))
+  (width, height) = each(short_phones)
   expect_errand_in_view(each(Keepsake.all), width, height)
 }
 

@@ -1,6 +1,6 @@
 import test_tabs { BrowserTab, css, role, wait }
-import ./app { expect_in_view, expect_start_in_view, windows }
 import ./helpers/albums { earning_all, store_found, store_had }
+import ./helpers/in_view { expect_button_in_story, expect_in_view, short_phones, windows }
 import ./helpers/playing { click_all, reach_morning, reload, standing, wake }
 import ./morning { way_to }
 import ./telling
@@ -127,27 +127,21 @@ test "a night with a keepsake has no button, until the keepsake is taken out" {
   expect_light(tab, :annex, after: 6s)
 }
 
-fn expect_button_in_view(tab: BrowserTab) {
-  (story, box) = (tab.bounding_box(css("#story")), tab.bounding_box(button))
-  expect story.y <= box.y and box.y + box.height <= story.y + story.height
-  expect box.width >= 24.0 and box.height >= 24.0
-}
-
 fn expect_last_passage_in_view(tab: BrowserTab, home: Home, height: Int) {
-  expect_in_view(tab, "#step-2 p", height)
+  expect_in_view(tab, "#step-2", height)
   expect standing(tab) == ["{home.age}"] and tab.is_focused(css("#choices"))
 }
 
 test "on a short phone, each home's button is in view, and works by touch and by keyboard" {
   set_time_limit(8m)
-  (width, height) = each((375, 553), (320, 568))
+  (width, height) = each(short_phones)
   tab = wake(window: (width, height), is_still: true, has_touch: true)
   store_had(tab, earning_all)
   store_found(tab, Home.all)
   for home in Home.all {
     tab.tap("Remember {home.title}")
-    expect_in_view(tab, "#recollection p", height)
-    expect_button_in_view(tab)
+    expect_in_view(tab, "#recollection", height)
+    expect_button_in_story(tab, button)
     tab.tap(button)
     expect_last_passage_in_view(tab, home, height)
     tab.tap("Start another night")
@@ -158,7 +152,7 @@ test "on a short phone, each home's button is in view, and works by touch and by
     for _ in 0..(5 - Int(home)) + 1 + 6 + 1 { tab.press("tab") }
 
     expect tab.is_focused(button)
-    expect_button_in_view(tab)
+    expect_button_in_story(tab, button)
     tab.press("enter")
     expect_last_passage_in_view(tab, home, height)
     tab.tap("Start another night")
@@ -172,9 +166,8 @@ test "on the smallest sideways phone, with every keepsake offered, a memory's fi
   store_had(tab, earning_all)
   store_found(tab, Home.all)
   tab.tap("Remember Larch Avenue")
-  expect_start_in_view(tab, "#recollection", 320)
-  expect_in_view(tab, "#recollection p", 320)
-  expect_button_in_view(tab)
+  expect_in_view(tab, "#recollection", 320)
+  expect_button_in_story(tab, button)
 }
 
 test "in a window of any shape, the button, or the note in its place, leaves everything in view" {
@@ -184,13 +177,13 @@ test "in a window of any shape, the button, or the note in its place, leaves eve
   store_found(tab, Home.all)
   for home in Home.all {
     tab.click("Remember {home.title}")
-    expect_in_view(tab, "#recollection p", height)
-    expect_button_in_view(tab)
+    expect_in_view(tab, "#recollection", height)
+    expect_button_in_story(tab, button)
   }
 
   click_all(tab, ["Call Kit", "Remember Shingle End"])
-  expect_in_view(tab, "#recollection p", height)
+  expect_in_view(tab, "#recollection", height)
   expect tab.is_visible("No way there tonight")
   click_all(tab, ["Remember Larch Avenue", button])
-  expect_in_view(tab, "#step-{reaches_told(tab).size - 1} p", height)
+  expect_in_view(tab, "#step-{reaches_told(tab).size - 1}", height)
 }
