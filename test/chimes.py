@@ -1,6 +1,6 @@
 #!/usr/bin/env -S python3 -B
 """Listens to the chimes, by having the page play them into a recording."""
-import chromium
+from helpers import chromium
 
 # The recording's clock only moves in `listen`, which returns the loudest sample of the next so many
 # seconds. So the result doesn't depend on how fast this machine is.
@@ -53,8 +53,7 @@ def dare(tab):
 
 
 def bring_the_light(tab):
-    for label in ["Count the stairs", "Pace to the door", "Feel for a switch"]:
-        tab.click(label)
+    tab.click("Count the stairs", "Pace to the door", "Feel for a switch")
     tab.wait_for("#morning")
 
 

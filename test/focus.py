@@ -1,7 +1,7 @@
 #!/usr/bin/env -S python3 -B
 """Checks that someone with a keyboard can see where the focus is."""
-import chromium
-from stops import expect_every_stop_to_show, expect_focus_to_show, press_tab
+from helpers import chromium
+from helpers.keyboard import expect_every_stop_to_show, expect_focus_to_show, press_tab
 
 with chromium.open_tab() as tab:
     tab.visit()
@@ -10,14 +10,13 @@ with chromium.open_tab() as tab:
     assert expect_focus_to_show(tab) == "What has happened"
 
     for width in [1280, 390]:
-        tab.call("Emulation.setDeviceMetricsOverride", width=width, height=800, deviceScaleFactor=1, mobile=False)
+        tab.resize(width, 800)
         tab.visit()
         press_tab(tab)  # A browser only draws the focus once a key has been pressed.
         tab.click("Remember Larch Avenue")
         expect_every_stop_to_show(tab)
 
-        for label in ["Count the stairs", "Pace to the door", "Call Anselm"]:
-            tab.click(label)
+        tab.click("Count the stairs", "Pace to the door", "Call Anselm")
         tab.wait_for("#morning")
         for _ in range(2):
             expect_every_stop_to_show(tab)

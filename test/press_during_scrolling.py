@@ -1,9 +1,8 @@
 #!/usr/bin/env -S python3 -B
 """Checks that a press in the middle of the story's scrolling leaves it just where it would be with no motion."""
-import json
-
-import chromium
-from scrolling import REST, set_motion
+from helpers import chromium
+from helpers.albums import store_earned, store_found
+from helpers.scrolling import come_to_rest, set_motion
 
 STAIRS, PACES, HOLD = "Count the stairs", "Pace to the door", "Remember Larch Avenue"
 
@@ -35,16 +34,15 @@ def rest_after(tab, labels):
     """Starts a night with no motion, and gives where the story is after these presses."""
     set_motion(tab, False)
     tab.visit()
-    for label in labels:
-        tab.click(label)
+    tab.click(*labels)
     return tab.run("story.scrollTop")
 
 
 with chromium.open_tab() as tab:
-    tab.call("Emulation.setDeviceMetricsOverride", width=375, height=553, deviceScaleFactor=1, mobile=True)
+    tab.resize(375, 553, is_phone=True)
     tab.visit()
-    for key, value in {"mornings": {"mornings": ["avenue"]}, "pastimes": {"had": [{"home": "avenue", "pastime": "outdoors"}]}}.items():
-        tab.run(f"localStorage.setItem('{key}', {json.dumps(json.dumps(value))})")
+    store_found(tab, ["avenue"])
+    store_earned(tab, ["clip"])
     for labels in PRESSES:
         goal, due = rest_after(tab, labels[:-1]), rest_after(tab, labels)
         for part, frames in [(0, 0), (0.5, 0), (1, 0), (1, 1)]:
@@ -52,5 +50,5 @@ with chromium.open_tab() as tab:
             set_motion(tab, True)
             first, second = map(chromium.button, labels[-2:])
             tab.run(f"({INTERRUPT})(() => {first}, () => {second}, {goal}, {part}, {frames})")
-            at = tab.run(REST)
+            at = come_to_rest(tab)
             assert abs(at - due) <= 1, f"{labels}, {part} of the way and {frames} frames on, rests at {at} and not {due}"

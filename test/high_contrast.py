@@ -2,7 +2,8 @@
 """Checks the page in high-contrast themes, which a page test can't turn on."""
 import json
 
-import chromium
+from helpers import chromium
+from helpers.albums import store_earned
 
 # Keeps how far each of the picture's pixels stands out from its ground, which shows at the corner.
 MEASURE = """async (name, png) => {
@@ -58,9 +59,9 @@ def expect_to_follow_themes(tab, what):
 
 
 with chromium.open_tab() as tab:
-    tab.call("Emulation.setDeviceMetricsOverride", width=1200, height=700, deviceScaleFactor=1, mobile=False)
+    tab.resize(1200, 700)
     tab.visit()
-    tab.run("""localStorage.setItem('pastimes', '{"had":[{"home":"bakery","pastime":"breakfast"}]}')""")
+    store_earned(tab, ["note"])
     tab.visit()
 
     # A theme gives the buttons borders, which mustn't move the picture between two measurements.

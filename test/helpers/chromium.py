@@ -59,13 +59,24 @@ class Tab:
         assert "exceptionDetails" not in reply, reply
         return reply["result"].get("value")
 
+    def read(self, script):
+        """Unlike `run`, this awaits nothing. DevTools can lose a promise when visits or tabs share a process."""
+        reply = self.call("Runtime.evaluate", expression=script, returnByValue=True)
+        assert "exceptionDetails" not in reply, reply
+        return reply["result"].get("value")
+
     def wait_for(self, selector):
         deadline = time.monotonic() + 60
         while not self.run(f"!!document.querySelector({json.dumps(selector)})"):
             assert time.monotonic() < deadline, f"{selector} never appeared"
 
-    def click(self, label):
-        self.run(f"{button(label)}.click()")
+    def click(self, *labels):
+        for label in labels:
+            self.run(f"{button(label)}.click()")
+
+    def resize(self, width, height, is_phone=False):
+        """A phone's scroll bars take no room."""
+        self.call("Emulation.setDeviceMetricsOverride", width=width, height=height, deviceScaleFactor=1, mobile=is_phone)
 
     def visit(self):
         """Loads the page afresh, without the night that this tab has saved."""

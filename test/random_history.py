@@ -3,8 +3,9 @@
 import random
 import time
 
-import chromium
-from visits import come_again, go, read, reload, texts, wait_until
+from helpers import chromium
+from helpers.history import come_again, go, reload, wait_until
+from helpers.reading import texts
 
 BUTTONS = "#choices button:enabled, #story button, .homes button:enabled, [aria-label='Start another night']:enabled"
 
@@ -18,7 +19,7 @@ def shown(tab):
 
 
 def press(tab, dice):
-    read(tab, f"(all => all[Math.floor({dice.random()} * all.length)].click())(document.querySelectorAll({BUTTONS!r}))")
+    tab.read(f"(all => all[Math.floor({dice.random()} * all.length)].click())(document.querySelectorAll({BUTTONS!r}))")
     wait_until(tab)
 
 

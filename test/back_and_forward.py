@@ -2,8 +2,10 @@
 """Checks that Back and Forward lead to the tab's latest night. A page test's browser keeps no earlier visit alive."""
 import time
 
-import chromium
-from visits import back_twice, come_again, go, leave, reload, standing, texts
+from helpers import chromium
+from helpers.albums import store_earned
+from helpers.history import back_twice, come_again, go, leave, reload
+from helpers.reading import standing, texts
 
 
 def a_call_stays_used(tab):
@@ -18,13 +20,11 @@ def a_call_stays_used(tab):
 
 
 def pastimes_stay_spent(tab):
-    for label in ["Count the stairs", "Pace to the door", "Call Anselm"]:
-        tab.click(label)
+    tab.click("Count the stairs", "Pace to the door", "Call Anselm")
     tab.wait_for("#morning")
     come_again(tab)
     pastimes = ["Make a Roman", "Try Anselm’s loaf"]
-    for pastime in pastimes:
-        tab.click(pastime)
+    tab.click(*pastimes)
     back_twice(tab)
     assert texts(tab, "[id^=pastime-] h2") == pastimes
     assert texts(tab, ".pastimes button:enabled") == ["Sleep, and wake another night"]
@@ -46,9 +46,8 @@ def a_new_night_replaces_the_old(tab):
 
 
 def a_night_that_has_not_changed_stays_as_it_was_left(tab):
-    tab.call("Emulation.setDeviceMetricsOverride", width=375, height=553, deviceScaleFactor=1, mobile=False)
-    for label in ["Count the stairs", "Pace to the door"]:
-        tab.click(label)
+    tab.resize(375, 553)
+    tab.click("Count the stairs", "Pace to the door")
     tab.run("story.scrollTop = 20")
     come_again(tab)
     back_twice(tab)
@@ -56,8 +55,7 @@ def a_night_that_has_not_changed_stays_as_it_was_left(tab):
 
 
 def a_light_that_was_to_come_is_called_off(tab):
-    for label in ["Count the stairs", "Pace to the door", "Call Anselm"]:
-        tab.click(label)
+    tab.click("Count the stairs", "Pace to the door", "Call Anselm")
     come_again(tab)
     tab.click("Start another night")
     go(tab, -2)
@@ -69,7 +67,7 @@ def a_light_that_was_to_come_is_called_off(tab):
 
 def a_keepsake_from_the_later_visit_is_still_carried(tab):
     come_again(tab)
-    tab.run("""localStorage.setItem('pastimes', '{"had":[{"home":"avenue","pastime":"outdoors"}]}')""")
+    store_earned(tab, ["clip"])
     reload(tab)
     tab.click("A bicycle clip")
     tab.click("Feel under the pillow")

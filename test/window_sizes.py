@@ -3,10 +3,9 @@
 import json
 import random
 
-import chromium
-
-HOMES = ["terrace", "bakery", "boat", "avenue", "cottage", "annex"]
-EARNING = ["lingering", "breakfast", "outdoors", "outdoors", "breakfast", "breakfast"]
+from helpers import chromium
+from helpers.albums import store_full_album
+from helpers.reading import standing
 
 # Gives a sentence for each fault that it finds. `passage` is a selector for the newest one.
 FAULTS = """(passage, may_scroll) => {
@@ -64,11 +63,11 @@ def play(tab, width, height, dice):
 
     is_phone = dice.random() < 0.5  # A phone has larger buttons, and its scroll bars take no room.
     tab.call("Emulation.setTouchEmulationEnabled", enabled=is_phone)
-    tab.call("Emulation.setDeviceMetricsOverride", width=width, height=height, deviceScaleFactor=1, mobile=is_phone)
+    tab.resize(width, height, is_phone=is_phone)
     tab.visit()
     if dice.random() < 0.3:
         press("#keepsakes button")
-    while tab.run("document.querySelectorAll('.homes li:not(.erased)').length") > 1:
+    while len(standing(tab)) > 1:
         press(".homes [aria-pressed=false]:enabled")
         check("'#recollection'")
         press(":is(.senses, .names, .pillow) button:enabled")
@@ -91,9 +90,7 @@ def windows(dice):
 with chromium.open_tab() as tab:
     tab.hurry()
     tab.visit()
-    had = [{"home": home, "pastime": pastime} for home, pastime in zip(HOMES, EARNING)]
-    for key, value in {"mornings": {"mornings": HOMES}, "pastimes": {"had": had}}.items():
-        tab.run(f"localStorage.setItem('{key}', {json.dumps(json.dumps(value))})")
+    store_full_album(tab)
     dice = random.Random(0)
     for width, height in windows(dice):
         play(tab, width, height, dice)

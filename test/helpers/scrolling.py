@@ -1,6 +1,6 @@
 """Follows the story as it scrolls, for the scripts that turn motion on."""
 
-# Gives how far the story is scrolled, once that has stayed the same for twelve frames.
+# The story is at rest once it has stayed in one place for twelve frames.
 REST = """new Promise(done => {
   let at, frames = 0
   const look = () => {
@@ -10,6 +10,11 @@ REST = """new Promise(done => {
   }
   look()
 })"""
+
+
+def come_to_rest(tab):
+    """Waits until the story has stopped scrolling, and gives how far it's scrolled."""
+    return tab.run(REST)
 
 
 def set_motion(tab, is_on):
