@@ -110,6 +110,16 @@ def a_tab_that_is_only_played_and_closed_leaves_no_night_behind(tab):
     assert tab.run("localStorage.length") == 0
 
 
+def a_locker_that_is_first_filled_late_is_still_the_tabs_own(tab):
+    """In a jump straight from one visit to another, the first may fill it after the second has looked."""
+    tab.click("Count the stairs")
+    tab.call("Page.addScriptToEvaluateOnNewDocument", source="window.locker_key = sessionStorage.locker")
+    reload(tab)
+    tab.run("localStorage.setItem(locker_key, sessionStorage.night)")
+    tab.click("Call Mam")
+    assert tab.run("({ ...localStorage })") == tab.run("({ [locker_key]: sessionStorage.night })"), "a locker has an older night"
+
+
 def a_night_that_cannot_be_saved_never_goes_back(tab):
     for area in ["localStorage", "sessionStorage"]:
         tab.visit()
@@ -134,6 +144,7 @@ for case in [
     a_duplicate_keeps_its_own_night,
     a_duplicate_made_at_another_site_goes_its_own_way,
     a_tab_that_is_only_played_and_closed_leaves_no_night_behind,
+    a_locker_that_is_first_filled_late_is_still_the_tabs_own,
     a_night_that_cannot_be_saved_never_goes_back,
 ]:
     with chromium.open_tab() as tab:

@@ -12,7 +12,7 @@ pub const save_key = "night"
 const between_visits = "locker"
 
 // `contents` is what this visit last knew to be in it. It's empty if the tab has no save.
-type Locker { key: Text, contents: Text? }
+type Locker { key: Text, contents: Text }
 
 var locker = take_over()
 var is_showing = true
@@ -20,20 +20,20 @@ var is_showing = true
 fn take_over() -> Locker? {
   key = try Storage.get(:session, between_visits)
   _ = Storage.set(:session, between_visits, none)
-  contents = Storage.get(:local, key)
-  if contents is some(save) {
-    if save.is_empty() or not Storage.set(:session, save_key, save) { forget_save() }
-  }
 
+  // The visit that's just been left may be about to fill it for the first time, with this same save.
+  contents = Storage.get(:local, key)
+    else return Locker { key, contents: Storage.get(:session, save_key) else "" }
+  if contents.is_empty() or not Storage.set(:session, save_key, contents) { forget_save() }
   Locker { key, contents }
 }
 
 // For a visit that the browser has kept, and now shows again. With no locker to say what has
 // happened since, its own save can't be trusted.
 pub fn come_back() {
+  forget_save()
   @locker = take_over()
   @is_showing = true
-  if @locker?.contents is none { forget_save() }
 }
 
 fn forget_save() { _ = Storage.set(:session, save_key, none) }
