@@ -120,6 +120,19 @@ def a_locker_that_is_first_filled_late_is_still_the_tabs_own(tab):
     assert tab.run("({ ...localStorage })") == tab.run("({ [locker_key]: sessionStorage.night })"), "a locker has an older night"
 
 
+def a_visit_that_leaves_late_does_not_write_over_the_next(tab):
+    """In such a jump, the second may even have saved a press, which the first hasn't heard of as it leaves."""
+    tab.click("Count the stairs")
+    come_again(tab)
+    tab.run("""(() => {
+      const [key] = Object.keys(localStorage), older = localStorage[key], plain = Storage.prototype.getItem
+      localStorage[key] = older.replace("}]", '},{"call":"mam"}]')
+      Storage.prototype.getItem = function (name) { return name == key ? older : plain.call(this, name) }
+    })()""")
+    back_twice(tab)
+    assert standing(tab) == [20, 43, 66]
+
+
 def a_night_that_cannot_be_saved_never_goes_back(tab):
     for area in ["localStorage", "sessionStorage"]:
         tab.visit()
@@ -145,6 +158,7 @@ for case in [
     a_duplicate_made_at_another_site_goes_its_own_way,
     a_tab_that_is_only_played_and_closed_leaves_no_night_behind,
     a_locker_that_is_first_filled_late_is_still_the_tabs_own,
+    a_visit_that_leaves_late_does_not_write_over_the_next,
     a_night_that_cannot_be_saved_never_goes_back,
 ]:
     with chromium.open_tab() as tab:

@@ -21,7 +21,8 @@ fn take_over() -> Locker? {
   key = try Storage.get(:session, between_visits)
   _ = Storage.set(:session, between_visits, none)
 
-  // The visit that's just been left may be about to fill it for the first time, with this same save.
+  // The visit that's just been left may be about to fill it for the first time, with this same
+  // save.
   contents = Storage.get(:local, key)
     else return Locker { key, contents: Storage.get(:session, save_key) else "" }
   if contents.is_empty() or not Storage.set(:session, save_key, contents) { forget_save() }
@@ -43,7 +44,10 @@ pub fn copy_save() {
 
   // A tab that's duplicated between visits shares the locker, until one finds the other's save.
   found = Storage.get(:local, key)
-  fill(if found is none or found == contents { key } else { new_key() })
+  if found is not none and found != contents { return fill(new_key()) }
+
+  // A visit can leave after the next has saved, so it mustn't write what's there already.
+  if found != (Storage.get(:session, save_key) else "") { fill(key) }
 }
 
 fn new_key() -> Text { "night-{page.uuid()}" }

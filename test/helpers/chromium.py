@@ -67,8 +67,10 @@ class Tab:
 
     def wait_for(self, selector):
         deadline = time.monotonic() + 60
-        while not self.run(f"!!document.querySelector({json.dumps(selector)})"):
+        while not self.read(f"!!document.querySelector({json.dumps(selector)})"):
             assert time.monotonic() < deadline, f"{selector} never appeared"
+            time.sleep(0.01)
+        self.run("0")
 
     def click(self, *labels):
         for label in labels:
