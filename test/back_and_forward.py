@@ -65,6 +65,33 @@ def a_light_that_was_to_come_is_called_off(tab):
         reload(tab)
 
 
+def a_night_that_the_later_visit_settled_has_its_light_in_three_seconds(tab):
+    tab.click("Count the stairs", "Pace to the door")
+    tab.run("""(() => {
+      addEventListener("pageshow", () => window.back_at = performance.now(), { capture: true })
+      new MutationObserver(() => window.morning && (window.light_at ??= performance.now())).observe(story, { childList: true })
+    })()""")
+    come_again(tab)
+    tab.click("Call Anselm")
+    back_twice(tab)
+    assert texts(tab, "[role=status]") == ["Only one is left."]
+    tab.wait_for("#morning")
+    waited = tab.run("light_at - back_at") / 1000
+    assert 2.9 < waited < 5, f"the light took {waited} seconds"  # A busy machine is late, but the other wait is six.
+    assert texts(tab, "[role=status], .tally") == ["Larch Avenue. You are 43, with Anselm and Josie.", "1 of 6 mornings"]
+
+
+def the_album_has_what_the_later_visit_found(tab):
+    come_again(tab)
+    tab.click("Count the stairs", "Pace to the door", "Feel for a switch")
+    tab.wait_for("#morning")
+    tab.click("Melt a hole in the frost with Col", "Start another night")
+    back_twice(tab)
+    assert texts(tab, ".tally, #keepsakes button span") == ["1 of 6 mornings", "Col’s penny"]
+    tab.click("Remember Gasworks Terrace")
+    assert texts(tab, ".way") == ["Find the way there"]
+
+
 def a_keepsake_from_the_later_visit_is_still_carried(tab):
     come_again(tab)
     store_earned(tab, ["clip"])
@@ -153,6 +180,8 @@ for case in [
     a_new_night_replaces_the_old,
     a_night_that_has_not_changed_stays_as_it_was_left,
     a_light_that_was_to_come_is_called_off,
+    a_night_that_the_later_visit_settled_has_its_light_in_three_seconds,
+    the_album_has_what_the_later_visit_found,
     a_keepsake_from_the_later_visit_is_still_carried,
     a_duplicate_keeps_its_own_night,
     a_duplicate_made_at_another_site_goes_its_own_way,

@@ -1,6 +1,7 @@
 #!/usr/bin/env -S python3 -B
 """Listens to the chimes, by having the page play them into a recording."""
 from helpers import chromium
+from helpers.albums import store_full_album
 
 # The recording's clock only moves in `listen`, which returns the loudest sample of the next so many
 # seconds. So the result doesn't depend on how fast this machine is.
@@ -86,3 +87,13 @@ with chromium.open_tab() as tab:
 
     bring_the_light(tab)
     assert tab.run("listen(1)") < SILENT, "a night was heard with the chimes off"
+
+    # The way back makes three reaches, and only the last of them rings.
+    store_full_album(tab)
+    tab.visit()
+    tab.click("Chimes", "Remember Shingle End")
+    tab.run("notes = []")
+    tab.click("Find the way there")
+    assert tab.run("notes.splice(0)") == [294]
+    tab.wait_for("#morning")
+    assert tab.run("notes") == [147, 220, 294, 367, 440, 587]

@@ -1,6 +1,6 @@
 import test_tabs { BrowserTab, css, wait }
-import ./helpers/albums { store_found, store_had }
-import ./helpers/playing { reach_morning, reload, wake }
+import ./helpers/albums { store_found, store_full_album, store_had }
+import ./helpers/playing { offered, reach_morning, reload, wake }
 import ./morning { way_to }
 import ./mornings
 import ./telling
@@ -153,4 +153,16 @@ test "a morning that a tab saved before there were keepsakes has its pastimes ma
   reload(tab)
   expect tab.texts(css(".had")) == ["Melt a hole in the frost with Col"]
   expect stored_had(tab) == [(:terrace, :lingering)]
+}
+
+test "if either the mornings or the pastimes are damaged, the others are still there" {
+  (damaged, mornings_found, keepsakes_offered) = each(("mornings", 0, 6), ("pastimes", 6, 0))
+  tab = wake()
+  store_full_album(tab)
+  tab.store(:local, damaged, "[castle")
+  reload(tab)
+  tab.click("Remember Larch Avenue")
+  expect tab.count(css(".found")) == mornings_found and offered(tab).size == keepsakes_offered
+  expect tab.is_visible("6 of 6 mornings") == (mornings_found == 6)
+  expect tab.is_visible("Find the way there") == (mornings_found == 6)
 }

@@ -1,10 +1,10 @@
 import random
 import test_tabs { BrowserTab, css, role, wait }
-import ./helpers/albums { earning_all, store_found, store_had }
+import ./helpers/albums { earning_all, store_found, store_full_album, store_had }
 import ./helpers/in_view { expect_in_view }
 import ./helpers/playing {
-  chosen, click_all, earn_and_take, expect_new_night, offered, reach_morning, reload, standing,
-  wake,
+  chosen, click_all, earn_and_take, expect_new_night, offered, pillow_hint, reach_morning, reload,
+  standing, wake,
 }
 import ./mornings
 import ./telling
@@ -216,4 +216,21 @@ test "a saved call with a keepsake, or a gift that wasn't found, gives a new nig
     reload(tab)
     expect tab.count(css(".sensation")) == answers
   }
+}
+
+test "a reload before the first reach keeps both the held home and the keepsake" {
+  tab = wake()
+  store_full_album(tab)
+  click_all(tab, ["Remember Larch Avenue", "Col’s penny"])
+  reload(tab)
+  expect tab.texts(css(".homes [aria-pressed=true] .title")) == ["Larch Avenue"]
+  expect chosen(tab) == ["Col’s penny"] and pillow_hint(tab) == "it isn’t there, in 4 of 6"
+  expect tab.count(css(".way")) == 0
+  expect tab.stored(:session, "night")
+    == `{"reaches":[],"is_light":false,"pastimes":[],"held":"avenue","is_recalling":true,"keepsake":"penny"}`
+
+  tab.click("Col’s penny")
+  expect tab.is_visible("Find the way there")
+  expect tab.texts(css(".names button"))
+    == ["Mam", "Bernie", "Anselm 2 of 6", "Josie 2 of 6", "Bosun", "Kit"]
 }

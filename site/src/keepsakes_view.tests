@@ -1,5 +1,5 @@
 import test_tabs { BrowserTab, css, role, wait }
-import ./helpers/albums { earning_all, store_had }
+import ./helpers/albums { earning_all, store_full_album, store_had }
 import ./helpers/in_view { expect_button_in_story, expect_in_view, short_phones, windows }
 import ./helpers/playing {
   chosen, click_all, earn_and_take, offered, pillow_hint, reach_morning, standing, wake,
@@ -187,4 +187,22 @@ test "in a window of any shape, a night with a keepsake and its gift leave every
   set_time_limit(8m)
   (width, height) = each(windows)
   expect_errand_in_view(:note, width, height)
+}
+
+test "the line above the pillow follows the comb, from under the pillow to the bakery" {
+  set_time_limit(2m)
+  tab = wake()
+  store_full_album(tab)
+  tab.click("Josie’s comb")
+  expect tab.texts(css("#calling")) == ["The comb is under the pillow."]
+  tab.click("Feel under the pillow")
+  expect standing(tab) == ["7", "20", "84"]
+  expect tab.texts(css("#calling")) == ["You have the comb, for Bernie, at 20."]
+  tab.click("Reach across the bed")
+  expect standing(tab) == ["20", "84"]
+  tab.click("Count the stairs")
+  wait(6s)
+  expect tab.has_text(role(:status), "Over the bakery.")
+  expect tab.texts(css("#gift"))
+    == ["You open your hand, and the comb is still in it. You could give it to Bernie."]
 }

@@ -1,5 +1,6 @@
-// What's in view in windows of each shape, through a night with no keepsake and its morning.
+// Which layout a window gets, and what's in view through a night with no keepsake and its morning.
 import test_tabs { css, role, wait }
+import ./helpers/albums { store_full_album }
 import ./helpers/in_view {
   expect_in_view, expect_start_in_view, has_room_for_four_lines, short_phones, windows,
 }
@@ -124,4 +125,31 @@ test "on a short phone, letting go of a home goes back to the start of the newes
   }
 
   expect_in_view(tab, "#step-0", 553)
+}
+
+type Place = under | beside
+
+// Where the story is, and whether the page scrolls, shows the tally and names each home's people.
+const arrangements = [
+  ((567, 400), Place.under, true, false, false),
+  ((832, 545), Place.under, false, false, false),
+  ((568, 400), Place.beside, false, false, false),
+  ((832, 544), Place.beside, false, false, false),
+  ((1089, 544), Place.beside, false, false, false),
+  ((833, 545), Place.beside, false, true, false),
+  ((1088, 700), Place.beside, false, true, false),
+  ((1089, 700), Place.beside, false, true, true),
+]
+
+test "a window on each side of an edge between two layouts gets its own" {
+  set_time_limit(2m)
+  (window, place, scrolls, shows_tally, shows_people) = each(arrangements)
+  tab = wake(window: window, is_still: true)
+  store_full_album(tab)
+  (plans, story) = (tab.bounding_box(css("canvas")), tab.bounding_box(css("#story")))
+  expect (plans.y + plans.height <= story.y) == (place == :under)
+  expect (plans.x + plans.width <= story.x) == (place == :beside)
+  expect (tab.bounding_box(css("html")).height > F64(window.1)) == scrolls
+  expect tab.is_visible("6 of 6 mornings") == shows_tally
+  expect tab.is_visible("Anselm and Josie") == shows_people
 }

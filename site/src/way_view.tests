@@ -1,5 +1,5 @@
 import test_tabs { BrowserTab, css, role, wait }
-import ./helpers/albums { earning_all, store_found, store_had }
+import ./helpers/albums { store_found, store_full_album }
 import ./helpers/in_view { expect_button_in_story, expect_in_view, short_phones, windows }
 import ./helpers/playing { click_all, reach_morning, reload, standing, wake }
 import ./morning { way_to }
@@ -119,8 +119,7 @@ test "a home that stands with no way left to it has no button, and the page says
 test "a night with a keepsake has no button, until the keepsake is taken out" {
   set_time_limit(2m)
   tab = wake()
-  store_found(tab, Home.all)
-  store_had(tab, earning_all)
+  store_full_album(tab)
   click_all(tab, ["Col’s penny", "Remember The garden room"])
   expect tab.count(css(".way")) == 0
   click_all(tab, ["Col’s penny", button])
@@ -136,8 +135,7 @@ test "on a short phone, each home's button is in view, and works by touch and by
   set_time_limit(8m)
   (width, height) = each(short_phones)
   tab = wake(window: (width, height), is_still: true, has_touch: true)
-  store_had(tab, earning_all)
-  store_found(tab, Home.all)
+  store_full_album(tab)
   for home in Home.all {
     tab.tap("Remember {home.title}")
     expect_in_view(tab, "#recollection", height)
@@ -163,8 +161,7 @@ test "on a short phone, each home's button is in view, and works by touch and by
 test "on the smallest sideways phone, with every keepsake offered, a memory's first line is whole" {
   set_time_limit(2m)
   tab = wake(window: (568, 320), is_still: true, has_touch: true)
-  store_had(tab, earning_all)
-  store_found(tab, Home.all)
+  store_full_album(tab)
   tab.tap("Remember Larch Avenue")
   expect_in_view(tab, "#recollection", 320)
   expect_button_in_story(tab, button)

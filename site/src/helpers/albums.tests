@@ -26,3 +26,9 @@ pub fn store_had(tab: BrowserTab, had: [(Home, Pastime)]) {
     had.map(((home, pastime)) => json.fill(`{"home":?,"pastime":?}`, home.name, pastime.name))
   tab.store(:local, "pastimes", `{"had":[` + entries.join(",") + "]}")
 }
+
+// All six mornings are found, and all six keepsakes earned.
+pub fn store_full_album(tab: BrowserTab) {
+  store_found(tab, Home.all)
+  store_had(tab, earning_all)
+}
