@@ -7,6 +7,7 @@ limits site
   only site/src/bookmark, site/src/diary may use site/src/story.Story.new
   only site/src/diary may use site/src/story.Story.replay
   only site/src/bookmark may use site/src/diary.stet
+  only site/src/diary may use site/src/locker.stet
   only site/src/story may use site/src/night.Night.new
   only site/src/story may use site/src/night.Night.replay
   // Its seven functions have claims about what they do to the story, and an eighth would need its own.

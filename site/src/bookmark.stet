@@ -1,7 +1,7 @@
 // Where the page has got to in the story. Only a var's own file can replace it, so this one is kept
 // apart from the handlers, and each function here says all that it does to the night and the
-// morning, and that the diary is given the outcome. The claims in app.stet say who may start over.
-// Put nothing else in this file.
+// morning. `catch_up` takes the story from the diary, and the others give the diary their outcome.
+// The claims in app.stet say who may catch up or start over. Put nothing else in this file.
 import ./album
 import ./diary
 import ./homes { Home, Reach }
@@ -12,11 +12,12 @@ import ./story { Story }
 
 pub var so_far = diary.resume(album.earned)
 
-// Takes up the story that's saved, as a reload does. Returns false if that's the one that it had.
+// Takes up the tab's latest save, as a reload does. Returns false if that's the story that it had.
 pub fn catch_up(earned: [Keepsake]) -> Bool {
   claim last diary.resume(_) returned saved and identical(@so_far, saved)
 
   before = @so_far.moves()
+  diary.take_over_again()
   @so_far = diary.resume(earned)
   @so_far.moves() != before
 }

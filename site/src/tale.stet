@@ -4,7 +4,6 @@ import ./album
 import ./bookmark
 import ./chimes
 import ./errand
-import ./handover
 import ./homes { Home, Reach }
 import ./keepsakes { Keepsake }
 import ./morning { Pastime }
@@ -128,7 +127,6 @@ task hear_of_coming_back {
 }
 
 fn come_back() {
-  handover.come_back()
   album.read_again()
   if not bookmark.catch_up(album.earned) { return }
   @has_reached_since_loading = false
