@@ -1,10 +1,17 @@
 // The keepsakes that can go under the pillow, until the night's first reach.
 import icons { Icon }
 import ./inks { ink }
+import ./passages { Passage }
+import ./scrolling
 import ./tale
 
 pub view Offer() {
-  <section class="passage" id="keepsakes" aria-labelledby="keepsakes-title" tabindex="-1">
+  <section
+    class="passage"
+    id={Passage.keepsakes.id()}
+    aria-labelledby="keepsakes-title"
+    tabindex="-1"
+  >
     <h2 id="keepsakes-title">"Put a keepsake under the pillow"</h2>
     <div class="offer">
       for keepsake in tale.offered {
@@ -36,8 +43,8 @@ pub view Offer() {
 // On a phone the offer is below the first passage, so this stays in view and leads to it.
 pub view OfferButton() {
   fn turn_to_offer() {
-    Window.focus("keepsakes")
-    tale.turn_to("keepsakes")
+    Window.focus(Passage.keepsakes.id())
+    scrolling.turn_to(:keepsakes)
   }
 
   is_empty = tale.tonight.keepsake is none

@@ -4,10 +4,11 @@ import ./album
 import ./keepsakes { earned_by }
 import ./morning { Morning, Pastime }
 import ./mornings
+import ./passages { Passage }
 import ./tale
 
 pub view MorningSoFar(today: Morning) {
-  <section class="passage morning" id="morning">
+  <section class="passage morning" id={Passage.morning.id()}>
     <h2>"The light comes on"</h2>
     <p>{mornings.opening(today.home)}</p>
     if tale.tonight.keepsake is some(carried) and carried.destination == today.home {
@@ -23,7 +24,7 @@ pub view MorningSoFar(today: Morning) {
     }
   </section>
   for pastime in today.spent {
-    <section class="passage morning" id="pastime-{pastime.name}">
+    <section class="passage morning" id={Passage.pastime(pastime).id()}>
       <h2>{mornings.invitation(today.home, pastime)}</h2>
       <p>{mornings.passage(today.home, pastime)}</p>
       if earned_by(today.home, pastime) is some(keepsake) {

@@ -6,19 +6,20 @@ import ./keepsakes { Keepsake }
 import ./keepsakes_view { Offer, OfferButton }
 import ./memories { recollection }
 import ./night { Step }
+import ./passages { Passage }
 import ./tale
 import ./telling
 import ./way_view { WayThere }
 
 pub view NightSoFar() {
-  <p class="passage" id="waking">{telling.waking}</p>
+  <p class="passage" id={Passage.waking.id()}>{telling.waking}</p>
   if not tale.offered.is_empty() {
     <Offer/>
   } else if tale.tonight.keepsake is some(carried) {
     <p class="passage aside" id="bedtime">{telling.bedtime(carried)}</p>
   }
   for index, step in tale.tonight.steps key index {
-    <Answer step={step} id="step-{index}"/>
+    <Answer step={step} id={Passage.step(index).id()}/>
   }
   if tale.stranded is some(keepsake) {
     <p class="passage aside" id="stranded">
@@ -33,7 +34,7 @@ pub view NightSoFar() {
 }
 
 view Recollection(home: Home) {
-  <section class="passage" id="recollection" style.color={ink(home)}>
+  <section class="passage" id={Passage.recollection.id()} style.color={ink(home)}>
     <h2>"{home.title}, at {home.age}, with {home.company}"</h2>
     <WayThere home={home}/>
     <p>{recollection(home)}</p>

@@ -7,6 +7,8 @@ import ./errand
 import ./homes { Home, Reach }
 import ./keepsakes { Keepsake }
 import ./morning { Pastime }
+import ./passages
+import ./scrolling { turn_to_newest }
 import ./way
 
 // This leaves time to read the last answer, and to watch the last plan go.
@@ -31,17 +33,6 @@ pub live offered = Keepsake.all.filter(
 // time.
 pub var fresh_starts = 0
 var has_reached_since_loading = false
-
-// The id of the passage that was told last.
-live newest_passage = if @today is some(today) {
-  today.spent.last().map(pastime => "pastime-{pastime.name}") else "morning"
-} else if @held is not none and bookmark.so_far.is_recalling {
-  "recollection"
-} else if @tonight.steps.is_empty() {
-  "waking"
-} else {
-  "step-{@tonight.steps.size - 1}"
-}
 
 // Puts a keepsake under the pillow, or takes it out if it's there already.
 pub fn choose(keepsake: Keepsake) {
@@ -140,24 +131,5 @@ task catch_the_album_up {
 }
 
 task find_the_place_after_a_reload {
-  if @newest_passage != "waking" { turn_to_newest() }
-}
-
-fn turn_to_newest() { turn_to(@newest_passage) }
-
-// A passage may be taller than the space for it, so it's always brought in by its top.
-pub action turn_to(passage: Text) {
-  restart if running
-
-  await next_draw()
-  if not Window.matches_media("(prefers-reduced-motion: reduce)") { await stop_scrolling() }
-  Window.scroll_to(passage)
-}
-
-// Chromium ignores a smooth scroll to where one is already bound, even if a new passage has pushed
-// that one off course. It takes two frames to forget one that's been stopped.
-fn stop_scrolling() {
-  story = document.get_element_by_id("story") else panic("the page always has its story")
-  story.scroll_to(top: story.scroll_top, behavior: :instant)
-  for _ in 0..2 { _ = await Window.next_frame() }
+  if passages.newest(bookmark.so_far) != :waking { turn_to_newest() }
 }
