@@ -1,20 +1,24 @@
 import ./album
 import ./bookmark
 import ./homes_view { Homes }
+import ./light  // Its task starts with the page.
 import ./morning_view { MorningSoFar, Pastimes, SleepButton }
 import ./night_view { NightSoFar, Reaches }
 import ./picture_view { Picture }
+import ./returning
+import ./sitting
 import ./tale
 import ./telling
 import ./tools_view { StartOverButton, Tools }
+import ./upgrade  // Its task starts with the page.
 
 // An eliminated home can only come back with a new night, and only these two buttons start one.
 claim never uses bookmark.start_over except [tale.sleep_again]
 claim never uses tale.sleep_again except [StartOverButton, SleepButton]
 
 // The story is read back only when the browser shows a visit again.
-claim never uses bookmark.catch_up except [tale.come_back]
-claim never uses tale.come_back except [tale.hear_of_coming_back]
+claim never uses bookmark.catch_up except [returning.come_back]
+claim never uses returning.come_back except [returning.hear_of_coming_back]
 
 live whereabouts = match tale.today {
   some(today) => "{today.home.title}. You are {today.home.age}, with {today.home.company}."
@@ -32,7 +36,7 @@ view Page() {
         if not album.found.is_empty() { <p class="tally">"{album.found.size} of 6 mornings"</p> }
         <Tools/>
       </header>
-      <Picture key={tale.fresh_starts}/>
+      <Picture key={sitting.number}/>
       <Homes/>
     </section>
     <section class="tale" aria-label="The tale">

@@ -1,0 +1,8 @@
+// Brings the album up to date with what an older version of the page saved.
+import ./album
+import ./tale
+
+// This tab's morning may have been saved before the album kept pastimes.
+task catch_the_album_up {
+  if tale.today is some(today) { album.keep_pastimes(today) }
+}
