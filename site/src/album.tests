@@ -80,7 +80,8 @@ test "whatever album another tab saves, its mornings and those found in this tab
   for bits in 0..64 {
     theirs = Home.all.filter(home => (bits >> Int(home)) & 1 == 1)
     store_found(tab, theirs)
-    kept = json.decode<Album>(tab.stored(:local, "mornings") else panic("one was just saved"))
+    kept =
+      json.decode<FoundMornings>(tab.stored(:local, "mornings") else panic("one was just saved"))
     expect kept.mornings.sorted_by(home => home.age)
       == Home.all.filter(home => theirs.has(home) or found_by_us.has(home))
   }

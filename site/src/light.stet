@@ -21,5 +21,5 @@ task bring_the_light {
   dawn = tale.today else panic("this task only runs once the night is settled")
   turn_to_newest()
   chimes.ring_in_morning(dawn.home)
-  album.keep(dawn.home)
+  album.add_morning(dawn.home)
 }

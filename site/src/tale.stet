@@ -52,7 +52,7 @@ pub fn hold(home: Home) {
 
 pub fn spend(pastime: Pastime) {
   bookmark.spend(pastime)
-  if @today is some(today) { album.keep_pastimes(today) }
+  if @today is some(today) { album.add_pastimes(today) }
   Window.focus("choices")
   turn_to_newest()
 }
@@ -63,4 +63,3 @@ pub fn sleep_again() {
   Window.focus("choices")
   turn_to_newest()
 }
-

@@ -4,5 +4,5 @@ import ./tale
 
 // This tab's morning may have been saved before the album kept pastimes.
 task catch_the_album_up {
-  if tale.today is some(today) { album.keep_pastimes(today) }
+  if tale.today is some(today) { album.add_pastimes(today) }
 }

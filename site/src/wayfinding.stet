@@ -27,4 +27,3 @@ pub fn follow_the_way(found: [Home]) -> Bool {
 
   true
 }
-
