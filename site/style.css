@@ -1,4 +1,5 @@
 @import "stet/look";
+@import "./layouts.css";
 
 @palette { color: #c98f4a; gray: warm }
 
@@ -16,8 +17,6 @@ main {
   --rule: #292b3c;
 
   display: grid;
-  grid-template-columns: minmax(0, 1fr) clamp(24rem, 37vw, 36rem);
-  height: 100dvh;
   background: var(--paper);
   color: var(--ink);
   transition: background-color 1.2s, color 0.6s;
@@ -108,54 +107,6 @@ h1 { margin: 0; font-size: 1.7rem; font-weight: 400; letter-spacing: 0.01em }
 .aside { margin: 0.7rem 0 0.4rem; color: var(--faint); font-size: 0.95rem; font-style: italic }
 
 @keyframes appear { from { opacity: 0 } }
-
-/* On a phone everything is smaller, and the stage goes above the tale. */
-@media (max-width: 52rem), (max-height: 34rem) {
-  main { grid-template: minmax(0, 41fr) minmax(0, 59fr) / minmax(0, 1fr); min-height: 42rem }
-
-  h1 { font-size: 1.15rem }
-
-  .stage header { padding: 0.5rem 0.3rem 0 0.9rem }
-  .stage hgroup p { margin: 0; font-size: 0.82rem; line-height: 1.2 }
-  .tally { display: none }
-  .tale { padding: 0 0.9rem 0.6rem }
-  .aside { margin: 0.3rem 0; font-size: 0.85rem }
-  .passage { scroll-margin: 1rem }
-
-  #story { padding: 1.1rem 0.5rem 1rem; margin-inline: -0.5rem; font-size: 0.97rem; line-height: 1.36 }
-  #choices { font-size: 0.87rem }
-}
-
-/* On a short phone the choices are packed closer, so that the page itself needn't scroll. */
-@media (width <= 52rem) and (34rem < height <= 42rem), (width < 35.5rem) and (height <= 34rem), (height < 22.5rem) {
-  main { grid-template-rows: minmax(min-content, 41fr) minmax(0, 59fr); min-height: 0 }
-
-  .stage .picture { min-height: 150px }
-  .tale { padding-bottom: 0.3rem }
-  .passage { scroll-margin: 0.5rem }
-
-  #story { mask-image: linear-gradient(transparent, #000 0.5rem, #000 calc(100% - 0.5rem), transparent) }
-  #choices .aside { margin: 0.1rem 0 }
-  #choices .senses, #choices .names, #choices .pastimes { gap: 0.15rem }
-  #choices button { min-height: 1.9rem }
-  #choices .with-gift button { min-height: 1.65rem }
-}
-
-/* A short window has no room to stack them, and the picture would be scrolled out of sight. */
-@media (height <= 34rem) and (width >= 35.5rem) {
-  main { grid-template: minmax(0, 1fr) / repeat(2, minmax(0, 1fr)); min-height: 0 }
-
-  /* If the page scrolls, the tale goes by and the stage stays. */
-  .stage { position: sticky; top: 0; height: 100dvh }
-  .stage .picture { min-height: 0 }
-}
-
-/* These windows are too short for everything, so the page scrolls, and the story keeps its room. */
-@media (height < 20rem), (width < 35.5rem) and (height < 34.25rem) {
-  main { grid-template-rows: none; height: auto }
-
-  #story { flex: 1 0 8rem }
-}
 
 /* In a high-contrast theme, words are in the theme's colors. The look leaves a pressed button ours. */
 @media (forced-colors: active) {

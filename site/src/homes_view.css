@@ -37,16 +37,3 @@ small { color: inherit; font-size: 0.8rem; font-style: italic }
 .age { font-size: 1.5rem; line-height: 1.2 }
 .title { font-size: 0.9rem; line-height: 1.2 }
 .company { opacity: 0.8; font-size: 0.82rem; font-style: italic; line-height: 1.3 }
-
-@media (max-width: 68rem), (max-height: 34rem) {
-  .homes { gap: 0.2rem; padding-inline: 0.7rem }
-  .age { font-size: 1.1rem }
-  .title { font-size: 0.68rem; line-height: 1.1 }
-  .company, small { display: none }
-
-  button { padding: 0.1rem 0 0.2rem 0.15rem }
-}
-
-@media (max-width: 52rem), (max-height: 34rem) {
-  .homes { padding-bottom: 0 }
-}

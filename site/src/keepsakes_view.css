@@ -23,10 +23,3 @@ small { color: inherit; font-size: 0.82rem; font-style: italic }
 }
 
 :global(#choices) button.to-offer { flex: none; min-height: 1.5rem; padding: 0 0.5rem; font-size: 0.85rem; line-height: 1.1 }
-
-@media (max-width: 52rem), (max-height: 34rem) {
-  .offer { gap: 0.2rem; margin-top: 0.2rem }
-  .offer button { padding-block: 0.15rem }
-
-  span { font-size: 0.9rem }
-}

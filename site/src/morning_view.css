@@ -15,8 +15,3 @@ button { min-height: 2.6rem; padding: 0.15rem 0.5rem }
 
 .sleep:disabled { visibility: hidden }
 :global(#choices) button.sleep:enabled { background: #23243a; color: #f3ecdd; font-style: italic }
-
-/* In a small window, four pastimes have to fit in the room that three take. */
-@media (max-width: 52rem), (max-height: 34rem) {
-  .with-gift button { min-height: 2rem }
-}

@@ -18,17 +18,3 @@
 button { flex-direction: column; gap: 0; min-height: 2.9rem; padding: 0.15rem 0.1rem }
 button span, button small { line-height: 1.1 }
 button small { color: inherit; font-size: 0.82rem; font-style: italic }
-
-@media (max-width: 52rem), (max-height: 34rem) {
-  .farewell, #recollection { font-size: 0.88rem }
-  #recollection:has(:global(.way)) h2 { letter-spacing: 0 }
-  .senses, .names { gap: 0.2rem }
-
-  button { min-height: 2.25rem; padding-block: 0 }
-  button small { font-size: 0.72rem }
-}
-
-/* Beside the stage on a small phone, there's no room for "not here" six times on one line. */
-@media (35.5rem <= width < 40rem) and (height <= 34rem) {
-  .names small { white-space: normal }
-}
