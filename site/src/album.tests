@@ -2,7 +2,7 @@ import test_tabs { BrowserTab, css, wait }
 import ./helpers/albums { store_found, store_full_album, store_had }
 import ./helpers/playing { offered, reach_morning, reload, wake }
 import ./morning { way_to }
-import ./mornings
+import ./morning_prose
 import ./telling
 
 with test_tabs
@@ -27,10 +27,10 @@ test "the last words come at the end of the sixth morning, and not the fifth" {
   store_found(tab, [:terrace, :bakery, :boat, :avenue])
   for home in [Home.annex, :cottage] {
     reach_morning(tab, home)
-    tab.click(mornings.invitation(home, :breakfast))
-    expect not tab.is_visible(mornings.last_words)
-    tab.click(mornings.invitation(home, :outdoors))
-    expect tab.is_visible(mornings.last_words) == (home == :cottage)
+    tab.click(morning_prose.invitation(home, :breakfast))
+    expect not tab.is_visible(morning_prose.last_words)
+    tab.click(morning_prose.invitation(home, :outdoors))
+    expect tab.is_visible(morning_prose.last_words) == (home == :cottage)
     tab.click("Sleep, and wake another night")
   }
 }
@@ -40,7 +40,7 @@ test "the light still comes on if what's saved is damaged, and nothing more can 
   tab.store(:local, "mornings", "[castle")
   tab.set_storage_full(true)
   reach_morning(tab, :boat)
-  expect tab.is_visible(mornings.opening(:boat))
+  expect tab.is_visible(morning_prose.opening(:boat))
 }
 
 test "two tabs that are in the dark together each have their own night, and both mornings are kept" {

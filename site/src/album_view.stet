@@ -6,7 +6,7 @@ import ./homes { Home }
 import ./inks { ink }
 import ./keepsakes { earned_by }
 import ./morning { Pastime }
-import ./mornings
+import ./morning_prose
 
 pub view AlbumDialog(on.close) {
   <dialog.Dialog id="album" aria-labelledby="album-title" on.close={on.close()}>
@@ -38,16 +38,18 @@ view Entry(home: Home, pastime: Pastime) {
   if album.has_had(home, pastime) {
     <details>
       <summary aria-description="You have had this.">
-        {mornings.invitation(home, pastime)}
+        {morning_prose.invitation(home, pastime)}
         <Icon name={icons.check}/>
       </summary>
-      <p>{mornings.passage(home, pastime)}</p>
+      <p>{morning_prose.passage(home, pastime)}</p>
     </details>
     if keepsake is some(earned) {
       <small>"{earned.title} is yours. {earned.directions()}"</small>
     }
   } else {
-    <span class="unhad">{mornings.invitation(home, pastime)} " " <small>"Not yet"</small></span>
+    <span class="unhad">
+      {morning_prose.invitation(home, pastime)} " " <small>"Not yet"</small>
+    </span>
     if keepsake is some(unearned) { <small>"{unearned.title} is to be had here."</small> }
   }
 }

@@ -28,12 +28,12 @@ test "the album has the passages that have been had, by day or night, and hides 
       "Give Mam the feather Not yet",
     ]
     expect kept_passages(one)
-      == [mornings.passage(:terrace, :lingering), mornings.passage(:terrace, :outdoors)]
+      == [morning_prose.passage(:terrace, :lingering), morning_prose.passage(:terrace, :outdoors)]
     one.click("Close")
     expect one.count(role(:dialog)) == 0 and one.is_focused("The album")
   }
 
-  expect tab.is_visible(mornings.closing(:terrace))
+  expect tab.is_visible(morning_prose.closing(:terrace))
 }
 
 test "each pastime and gift that another tab has had shows in the open album, under its own home" {
@@ -43,12 +43,12 @@ test "each pastime and gift that another tab has had shows in the open album, un
   tab.click("The album")
   for pastime in Pastime.all {
     store_had(tab, [(home, pastime)])
-    expect tab.texts(css("#album-{home.name} summary")) == [mornings.invitation(home, pastime)]
-    expect kept_passages(tab) == [mornings.passage(home, pastime)]
+    expect tab.texts(css("#album-{home.name} summary")) == [morning_prose.invitation(home, pastime)]
+    expect kept_passages(tab) == [morning_prose.passage(home, pastime)]
   }
 }
 
-test "today's saves open, with their mornings found, no pastime had and no keepsake earned" {
+test "saves from before there were keepsakes open, with their mornings found, no pastime had and no keepsake earned" {
   tab = wake()
   store_found(tab, [:boat, :cottage])
   tab.store(
@@ -84,7 +84,7 @@ test "on a short phone, the album fits the window, and can be closed from its fa
   tab = wake(window: (320, 568), is_still: true)
   store_had(tab, [(:annex, :gift)])
   tab.click("The album")
-  expect kept_passages(tab) == [mornings.passage(:annex, :gift)]
+  expect kept_passages(tab) == [morning_prose.passage(:annex, :gift)]
   (sheet, close) = (tab.bounding_box(role(:dialog)), tab.bounding_box("Close"))
   expect 0.0 <= sheet.y <= close.y and sheet.y + sheet.height <= 568.0
   expect not tab.overflows_horizontally(css("html, dialog"))

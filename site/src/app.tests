@@ -3,7 +3,7 @@ import ./helpers/playing { expect_new_night, reach_morning, standing, wake }
 import ./homes { Home }
 import ./keepsakes
 import ./morning { Pastime, way_to }
-import ./mornings
+import ./morning_prose
 
 with test_tabs
 
@@ -107,17 +107,19 @@ test "each home has its own morning, with time for two things" {
   (status, greeter) = greeting(home)
   expect tab.texts(role(:status)) == [status] and tab.has_text(css("#morning"), greeter)
 
-  tab.click(mornings.invitation(home, :outdoors))
+  tab.click(morning_prose.invitation(home, :outdoors))
   expect tab.is_visible("There is time for one more.")
-  tab.click(mornings.invitation(home, :lingering))
-  var due: List<Text> = [mornings.opening(home)]
+  tab.click(morning_prose.invitation(home, :lingering))
+  var due: List<Text> = [morning_prose.opening(home)]
   for pastime in [Pastime.outdoors, :lingering] {
-    due.push(mornings.passage(home, pastime))
-    if keepsakes.earned_by(home, pastime) is some(keepsake) { due.push(mornings.earning(keepsake)) }
+    due.push(morning_prose.passage(home, pastime))
+    if keepsakes.earned_by(home, pastime) is some(keepsake) {
+      due.push(morning_prose.earning(keepsake))
+    }
   }
 
-  expect tab.texts(css(".morning p")) == due + [mornings.closing(home)]
-  expect tab.is_disabled(mornings.invitation(home, :breakfast))
+  expect tab.texts(css(".morning p")) == due + [morning_prose.closing(home)]
+  expect tab.is_disabled(morning_prose.invitation(home, :breakfast))
   expect tab.texts(role(:status)) == [status] and standing(tab) == ["{home.age}"]
 }
 
@@ -182,5 +184,5 @@ test "the chimes are off until they're asked for, and a night can be played thro
   tab.click("Chimes")
   reach_morning(tab, :avenue)
   expect tab.attribute("Chimes", "aria-pressed") == "true"
-    and tab.is_visible(mornings.opening(:avenue))
+    and tab.is_visible(morning_prose.opening(:avenue))
 }

@@ -6,7 +6,7 @@ import ./helpers/playing {
   chosen, click_all, earn_and_take, expect_new_night, offered, pillow_hint, reach_morning, reload,
   standing, wake,
 }
-import ./mornings
+import ./morning_prose
 import ./telling
 
 with test_tabs
@@ -36,10 +36,10 @@ test "a reload before the light still brings it, and one after it keeps the morn
   tab.click("Make a Roman")
   reload(tab)
   expect tab.texts(css(".morning p"))
-    == [mornings.opening(:avenue), mornings.passage(:avenue, :lingering)]
+    == [morning_prose.opening(:avenue), morning_prose.passage(:avenue, :lingering)]
   expect tab.is_visible("There is time for one more.") and tab.is_disabled("Make a Roman")
   tab.click("Try Anselm’s loaf")
-  expect tab.is_visible(mornings.closing(:avenue))
+  expect tab.is_visible(morning_prose.closing(:avenue))
 }
 
 test "the light doesn't come on a second time in a morning that's been reloaded" {
@@ -48,7 +48,7 @@ test "the light doesn't come on a second time in a morning that's been reloaded"
   tab.store(:local, "mornings", none)
   reload(tab)
   wait(10s)
-  expect tab.is_visible(mornings.opening(:boat)) and tab.count(css(".found")) == 0
+  expect tab.is_visible(morning_prose.opening(:boat)) and tab.count(css(".found")) == 0
 }
 
 test "each tab has its own night, and a new tab starts a new one" {
@@ -118,7 +118,7 @@ test "if the browser stops saving, the page plays on, and a reload doesn't go ba
   reload(tab)
   expect_new_night(tab)
   reach_morning(tab, :boat)
-  expect tab.is_visible(mornings.opening(:boat))
+  expect tab.is_visible(morning_prose.opening(:boat))
 }
 
 test "wherever random play has got to, a reload shows the same page" {
@@ -181,7 +181,7 @@ test "a reload keeps the keepsake, its finding and its gift" {
   wait(6s)
   tab.click("Give Anselm the salt")
   reload(tab)
-  expect tab.is_visible(mornings.passage(:boat, :gift))
+  expect tab.is_visible(morning_prose.passage(:boat, :gift))
     and tab.is_visible("There is time for one more.")
   expect tab.is_disabled("Give Anselm the salt")
 

@@ -1,6 +1,7 @@
 import ./night { all_nights, night_after }
 
-// How many nights end with each gift. A separate program counted them from the ticket's table.
+// How many nights end with each gift. A separate program counted them from the table of
+// keepsakes that's in README.md.
 table gifts_with(keepsake: Keepsake) -> Int {
   :penny   => 66
   :note    => 92

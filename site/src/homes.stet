@@ -28,6 +28,8 @@ pub table Name | spoken: Str {
 pub type Reach = sense(Sense) | call(Name) | pillow(Keepsake)
 pub Reach is Json
 
+// These are in the order of their buttons: the senses, the names, and then the pillow. That order
+// breaks ties between equally short ways back, in way.stet.
 pub const all_reaches: List<Reach> = Sense.all.map(sense => Reach.sense(sense))
   + Name.all.map(name => Reach.call(name))
   + Keepsake.all.map(keepsake => Reach.pillow(keepsake))

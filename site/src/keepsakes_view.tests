@@ -6,7 +6,7 @@ import ./helpers/playing {
 }
 import ./keepsakes { Keepsake }
 import ./morning { Pastime, way_to_give }
-import ./mornings
+import ./morning_prose
 import ./telling
 
 with test_tabs
@@ -114,7 +114,7 @@ test "the clip that goes round your wrist at night is still there in the morning
   expect tab.has_text(css("#step-2"), "You put it round your wrist")
   expect tab.has_text(css("#gift"), "still round your wrist")
   tab.click("Give Bosun the clip")
-  expect tab.is_visible(mornings.passage(:cottage, :gift))
+  expect tab.is_visible(morning_prose.passage(:cottage, :gift))
 }
 
 test "a keepsake that's under the pillow when the album is cleared can still be taken out" {
@@ -164,7 +164,7 @@ fn expect_errand_in_view(keepsake: Keepsake, width: Int, height: Int) {
   wait(4s)
   expect_in_view(tab, "#morning", height)
   for pastime in [Pastime.gift, :breakfast] {
-    tab.click(mornings.invitation(home, pastime))
+    tab.click(morning_prose.invitation(home, pastime))
     expect_in_view(tab, "#pastime-{pastime.name}", height)
   }
 

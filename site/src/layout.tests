@@ -7,7 +7,7 @@ import ./helpers/in_view {
 import ./helpers/playing { wake }
 import ./homes { Home }
 import ./morning { Pastime, way_to }
-import ./mornings
+import ./morning_prose
 import ./telling
 
 with test_tabs
@@ -49,7 +49,7 @@ test "in a window of any shape, the whole picture and the start of each passage 
 
   wait(4s)
   expect_in_view(tab, "#morning", height)
-  tab.click(mornings.invitation(:avenue, :outdoors))
+  tab.click(morning_prose.invitation(:avenue, :outdoors))
   expect_in_view(tab, "#pastime-outdoors", height)
   tab.click("Start another night")
   expect_in_view(tab, "#waking", height)
@@ -111,7 +111,7 @@ test "on a short phone, each home's hints, morning and ending leave everything i
   wait(4s)
   expect_in_view(tab, "#morning", height)
   for pastime in [Pastime.breakfast, :lingering] {
-    tab.click(mornings.invitation(home, pastime))
+    tab.click(morning_prose.invitation(home, pastime))
     expect_in_view(tab, "#pastime-{pastime.name}", height)
   }
 }

@@ -1,7 +1,8 @@
 import ./helpers/reading { mentions }
 
-// Homes that give the same answer remember it differently. These are in the order of the senses.
-table keepsakes(home: Home) -> List<Text> {
+// Homes that give the same answer remember it differently, and these are the words that tell their
+// memories apart. They're in the order of the senses.
+table telltales(home: Home) -> List<Text> {
   :terrace => ["learned to count", "giant", "cotton reel", "was new", "Col", "dressed in bed", "coal", "range"]
   :bakery  => ["shoes in hand", "Bernie", "stocking", "too proud", "narrow", "flour", "London", "you owned"]
   :boat    => ["stern", "sideways", "oil lamp", "posted", "hull", "laid", "your ear", "never got"]
@@ -12,7 +13,7 @@ table keepsakes(home: Home) -> List<Text> {
 
 test "each memory is its own home's, and no other's" {
   (home, sense) = (each(Home.all), each(Sense.all))
-  keepsake = keepsakes(home)[Int(sense)]
-  expect Home.all.filter(other => mentions(memory(other, sense), keepsake)) == [home]
-  expect mentions(recollection(home), keepsake)
+  telltale = telltales(home)[Int(sense)]
+  expect Home.all.filter(other => mentions(memory(other, sense), telltale)) == [home]
+  expect mentions(recollection(home), telltale)
 }

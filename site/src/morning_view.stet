@@ -3,21 +3,21 @@ import icons { Icon }
 import ./album
 import ./keepsakes { earned_by }
 import ./morning { Morning, Pastime }
-import ./mornings
+import ./morning_prose
 import ./passages { Passage }
 import ./tale
 
 pub view MorningSoFar(today: Morning) {
   <section class="passage morning" id={Passage.morning.id()}>
     <h2>"The light comes on"</h2>
-    <p>{mornings.opening(today.home)}</p>
+    <p>{morning_prose.opening(today.home)}</p>
     if tale.tonight.keepsake is some(carried) and carried.destination == today.home {
       <p class="aside" id="gift">
         {
           if today.has_gift {
-            mornings.still_with_you(carried)
+            morning_prose.still_with_you(carried)
           } else {
-            mornings.empty_handed(carried)
+            morning_prose.empty_handed(carried)
           }
         }
       </p>
@@ -25,17 +25,17 @@ pub view MorningSoFar(today: Morning) {
   </section>
   for pastime in today.spent {
     <section class="passage morning" id={Passage.pastime(pastime).id()}>
-      <h2>{mornings.invitation(today.home, pastime)}</h2>
-      <p>{mornings.passage(today.home, pastime)}</p>
+      <h2>{morning_prose.invitation(today.home, pastime)}</h2>
+      <p>{morning_prose.passage(today.home, pastime)}</p>
       if earned_by(today.home, pastime) is some(keepsake) {
-        <p class="aside earning">{mornings.earning(keepsake)}</p>
+        <p class="aside earning">{morning_prose.earning(keepsake)}</p>
       }
       if today.is_over() and today.spent.last() == pastime {
-        <p class="closing">{mornings.closing(today.home)}</p>
+        <p class="closing">{morning_prose.closing(today.home)}</p>
         if today.spent.has(:gift) and album.is_all_given {
-          <p class="last-words">{mornings.last_words_of_giving}</p>
+          <p class="last-words">{morning_prose.last_words_of_giving}</p>
         } else if album.is_complete {
-          <p class="last-words">{mornings.last_words}</p>
+          <p class="last-words">{morning_prose.last_words}</p>
         }
       }
     </section>
@@ -63,7 +63,7 @@ pub view Pastimes(today: Morning) {
         disabled={not today.has_time_for(pastime)}
         on.click={tale.spend(pastime)}
       >
-        {mornings.invitation(today.home, pastime)}
+        {morning_prose.invitation(today.home, pastime)}
         if is_had { <Icon name={icons.check}/> }
       </button>
     }

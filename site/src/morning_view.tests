@@ -35,7 +35,7 @@ test "the penny is carried to Kit, and the next night starts with nothing under 
   expect tab.has_text(css("#pastime-gift"), "you put the penny in Kit’s hand")
   tab.click("Go up and have your hair done")
   expect tab.has_text(css(".earning"), "Josie’s comb is yours to keep")
-  expect tab.is_visible(mornings.closing(:annex))
+  expect tab.is_visible(morning_prose.closing(:annex))
     and tab.is_visible("The others will have to keep.")
 
   tab.click("Sleep, and wake another night")
@@ -87,16 +87,16 @@ test "the new last words end a morning with a gift once all six are given, and n
   store_found(tab, Home.all)
   store_had(tab, earning_all + Home.all[..4].map(home => (home, Pastime.gift)))
   for (keepsake, first, second, due) in [
-    (Keepsake.penny, Pastime.gift, Pastime.outdoors, mornings.last_words),
-    (Keepsake.clip, Pastime.gift, Pastime.outdoors, mornings.last_words_of_giving),
-    (Keepsake.salt, Pastime.outdoors, Pastime.gift, mornings.last_words_of_giving),
-    (Keepsake.note, Pastime.outdoors, Pastime.lingering, mornings.last_words),
+    (Keepsake.penny, Pastime.gift, Pastime.outdoors, morning_prose.last_words),
+    (Keepsake.clip, Pastime.gift, Pastime.outdoors, morning_prose.last_words_of_giving),
+    (Keepsake.salt, Pastime.outdoors, Pastime.gift, morning_prose.last_words_of_giving),
+    (Keepsake.note, Pastime.outdoors, Pastime.lingering, morning_prose.last_words),
   ] {
     tab.click(keepsake.title)
     bring(tab, keepsake)
-    tab.click(mornings.invitation(keepsake.destination, first))
+    tab.click(morning_prose.invitation(keepsake.destination, first))
     expect tab.count(css(".last-words")) == 0
-    tab.click(mornings.invitation(keepsake.destination, second))
+    tab.click(morning_prose.invitation(keepsake.destination, second))
     expect tab.texts(css(".last-words")) == [due]
     tab.click("Sleep, and wake another night")
   }

@@ -81,7 +81,8 @@ test "a keepsake rules out calling, and only the one that's carried can be felt 
   expect Night().refusal(:pillow(:comb)) == :not_carrying
 }
 
-// How many nights end in each home. A separate program counted them from the ticket's table.
+// How many nights end in each home. A separate program counted them from the table of
+// keepsakes that's in README.md.
 table ways_with(keepsake: Keepsake) -> List<Int> {
   :penny   => [435, 227, 334, 240, 52, 66]
   :note    => [400, 227, 347, 248, 76, 0]

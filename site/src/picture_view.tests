@@ -7,7 +7,7 @@ import ./model/solid { Color, Solid }
 import ./model/staging { Figure }
 import ./model/walk
 import ./morning { Morning, Pastime, gift_morning_in, morning_in, way_to }
-import ./mornings
+import ./morning_prose
 import ./night { Night, night_after }
 import ./picture/camera { Camera }
 import ./plans/geometry { Point }
@@ -258,7 +258,7 @@ test "in every pastime and ending, each person can be seen where the scene puts 
   var today = morning_in(home)
   for pastime in pastimes {
     today.spend(pastime)
-    tab.click(mornings.invitation(home, pastime))
+    tab.click(morning_prose.invitation(home, pastime))
     wait(1s)
     expect missing_from(tab, today, today.spent.size) == []
   }
@@ -368,7 +368,7 @@ test "in every gift's scene, and the ending after it, each person can be seen" {
   var today = gift_morning_in(keepsake.destination)
   for pastime in [Pastime.outdoors, :gift] {
     today.spend(pastime)
-    tab.click(mornings.invitation(today.home, pastime))
+    tab.click(morning_prose.invitation(today.home, pastime))
   }
 
   wait(1s)

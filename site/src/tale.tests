@@ -2,7 +2,7 @@ import test_tabs { BrowserTab, css, wait }
 import ./helpers/albums { store_found }
 import ./helpers/playing { wake }
 import ./morning { way_to }
-import ./mornings
+import ./morning_prose
 import ./telling
 
 with test_tabs
@@ -46,7 +46,7 @@ test "no home returns, and nothing is undone, while the player only looks about"
   tab.click(telling.label(way_to(:annex)[2]))
   wait(6s)
   for pastime in [Pastime.outdoors, :breakfast] {
-    tab.click(mornings.invitation(:annex, pastime))
+    tab.click(morning_prose.invitation(:annex, pastime))
     expect_fidgeting_to_change_nothing(tab)
   }
 }

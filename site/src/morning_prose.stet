@@ -68,6 +68,7 @@ pub table passage(home: Home, pastime: Pastime) -> Str {
 
 // One of these two follows the opening, in the home that the night's keepsake is for.
 pub fn still_with_you(keepsake: Keepsake) -> Text {
+  // The night's words leave the clip round your wrist, and every other keepsake in your hand.
   finding: Text = if keepsake == :clip {
     "You push back your sleeve, and the clip is still round your wrist."
   } else {

@@ -125,7 +125,7 @@ test "each gift says where it is, what's given and to whom, and names them befor
   }
 }
 
-test "each keepsake is earned by the one pastime that the ticket names" {
+test "each keepsake is earned by the one pastime that README.md names" {
   var earnings = List<Text>()
   for home in Home.all {
     for pastime in Pastime.all {
