@@ -1,5 +1,5 @@
 import test_tabs { css, role, wait }
-import ./helpers/playing { expect_new_night, reach_morning, standing, wake }
+import ./helpers/playing { click_all, expect_new_night, reach_morning, standing, wake }
 import ./homes { Home }
 import ./keepsakes
 import ./morning { Pastime, way_to }
@@ -24,6 +24,30 @@ test "a reach is answered, and says which homes it ruled out and why" {
   ]
   expect standing(tab) == ["7", "20", "43", "66"]
   expect tab.texts(role(:status)) == ["Four homes are still standing."]
+}
+
+test "the night that README.md gives as its example plays as shown" {
+  set_time_limit(2m)
+  tab = wake()
+  expect tab.texts(role(:status)) == ["It could be any of six homes."]
+  for (words, left, line) in [
+    ("Count the stairs", "7 20 43 66", "Four homes are still standing."),
+    ("Pace to the door", "7 43", "It is one of two."),
+    ("Anselm", "43", "Only one is left."),
+  ] {
+    tab.click(css("#choices button", text: words))
+    expect standing(tab).join(" ") == left and tab.texts(role(:status)) == [line]
+  }
+
+  expect tab.texts(css(".sensation")) == [
+    telling.prose(:thirteen_stairs), telling.prose(:three_paces), telling.prose(:voice(:anselm)),
+  ]
+  wait(6s)
+  expect tab.texts(role(:status)) == ["Larch Avenue. You are 43, with Anselm and Josie."]
+  click_all(tab, ["Make a Roman", "Watch them fetch the bicycle"])
+  expect tab.has_text(css(".earning"), "A bicycle clip is yours to keep")
+  tab.click("Sleep, and wake another night")
+  expect_new_night(tab)
 }
 
 test "a double click reaches only once" {
